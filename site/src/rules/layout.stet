@@ -1,0 +1,170 @@
+// The cards as they lie on the table, and the moves that a player can make with them.
+import ./cards { Card }
+import ./footprint { Footprint, share_ground }
+import ./geometry { Point, Pose }
+import ./stacking { Stacking }
+
+// A card is known by its position in `cards`, which no move changes.
+pub type Layout {
+  pub readonly cards: List<Card>,
+  pub readonly poses: List<Pose>,
+  pub readonly stacking: Stacking,
+  pub readonly allows_tucks: Bool,
+}
+  claim @poses.size == @cards.size
+  // Real cards could lie like this, since none passes through another. Where tucks aren't allowed,
+  // they're a plain stack.
+  claim every a in 0..@poses.size, b in 0..@poses.size, c in 0..@poses.size {
+    not is_knot(@poses, @stacking, @allows_tucks, a, b, c)
+  }
+
+// A knot is a loop of three cards that can't be made. A loop needs a tuck, and even then its cards
+// have to go round a hole, because at any one spot some card is on top.
+fn is_knot(poses: [Pose], stacking: Stacking, allows_tucks: Bool, a: Int, b: Int, c: Int) -> Bool {
+  stacking.is_loop(a, b, c) and (not allows_tucks or all_meet(poses, a, b, c))
+}
+
+// The cards are taken in a fixed order, so that rounding can't make the answer depend on it.
+fn all_meet(poses: [Pose], a: Int, b: Int, c: Int) -> Bool {
+  (first, last) = (min(a, min(b, c)), max(a, max(b, c)))
+  poses_meet(poses[first], poses[a + b + c - first - last], poses[last])
+}
+
+fn poses_meet(a: Pose, b: Pose, c: Pose) -> Bool {
+  share_ground([Footprint { pose: a }, Footprint { pose: b }, Footprint { pose: c }])
+}
+
+// Lays each card on top of those before it.
+pub fn Layout.new(take cards: List<Card>, take poses: List<Pose>, allows_tucks: Bool) -> Layout {
+  require poses.size == cards.size
+  claim result.cards == cards and identical(result.poses, poses)
+  claim result.allows_tucks == allows_tucks
+
+  Layout { cards, poses, stacking: Stacking(), allows_tucks }
+}
+
+pub fn Layout.size(self) -> Size { @cards.size }
+pub fn Layout.positions(self) -> List<Int> { List.filled_by(@size(), card => card) }
+pub fn Layout.is_over(self, upper: Int, lower: Int) -> Bool { @stacking.is_over(upper, lower) }
+
+// The cards that are over this one wherever they overlap it.
+pub fn Layout.cards_over(self, card: Int) -> List<Int> {
+  @positions().filter(other => @is_over(other, card))
+}
+
+pub fn Layout.are_touching(self, a: Int, b: Int) -> Bool {
+  a != b and share_ground([Footprint { pose: @poses[a] }, Footprint { pose: @poses[b] }])
+}
+
+// The card that shows at this spot.
+pub fn Layout.card_at(self, point: Point) -> Int? {
+  var top: Int? = none
+  for card, pose in @poses {
+    if (Footprint { pose }).distance_to(point) > 0.0 { continue }
+    if top.map(other => @is_over(card, other)) else true { top = card }
+  }
+
+  top
+}
+
+// A move leaves the hand and the rules alone, and changes nothing about the other cards.
+pub spec fn moves_only(card: Int, before: Layout, after: Layout) -> Bool {
+  after.cards == before.cards
+    and after.allows_tucks == before.allows_tucks
+    and (every other in 0..before.size() {
+      other == card or identical(after.poses[other], before.poses[other])
+    })
+    and restacks_only(card, before.stacking, after.stacking)
+}
+
+spec fn restacks_only(card: Int, before: Stacking, after: Stacking) -> Bool {
+  every a: Int, b: Int {
+    a == card or b == card or after.is_over(a, b) == before.is_over(a, b)
+  }
+}
+
+// Slides and spins a card. If that closes the hole in a loop, the card slips under its neighbor.
+pub fn Layout.place(edit self, card: Int, pose: Pose) {
+  require 0 <= card < @size()
+  claim moves_only(card, old self, self) and identical(@poses[card], pose)
+  claim if not @allows_tucks { identical(@stacking, old @stacking) }
+
+  @poses[card] = pose
+  if @allows_tucks { untie(edit @stacking, @poses, card, :down) }
+}
+
+pub type Way = up | down
+
+// Takes a card out, and puts it back on top of all the others, or beneath them.
+pub fn Layout.restack(edit self, card: Int, way: Way) {
+  require 0 <= card < @size()
+  claim moves_only(card, old self, self) and identical(@poses, old @poses)
+  claim every other in 0..@size() { other == card or has_passed(@stacking, card, way, other) }
+
+  for other in 0..@cards.size {
+    invariant restacks_only(card, old @stacking, @stacking)
+    invariant every done in 0..other { done == card or has_passed(@stacking, card, way, done) }
+
+    if other != card { pass(edit @stacking, card, way, other) }
+  }
+}
+
+// Moves a card over or under one other, and leaves it between the rest. It also passes any card
+// that's in the way. Without leave to tuck, nothing happens.
+pub fn Layout.tuck(edit self, card: Int, way: Way, other: Int) {
+  require 0 <= card < @size() and 0 <= other < @size() and card != other
+  claim moves_only(card, old self, self) and identical(@poses, old @poses)
+  claim if @allows_tucks { has_passed(@stacking, card, way, other) }
+  claim if not @allows_tucks { identical(self, old self) }
+
+  if not @allows_tucks { return }
+  pass(edit @stacking, card, way, other)
+  untie(edit @stacking, @poses, card, way)
+}
+
+pub fn has_passed(stacking: Stacking, card: Int, way: Way, other: Int) -> Bool {
+  if way == :up { stacking.is_over(card, other) } else { stacking.is_over(other, card) }
+}
+
+fn pass(edit stacking: Stacking, card: Int, way: Way, other: Int) {
+  if way == :up { stacking.put_over(card, other) } else { stacking.put_over(other, card) }
+}
+
+// Moves a card on, past one neighbor after another, until it's in no knot. It never turns back, so
+// at worst it ends up at the top or the bottom.
+fn untie(edit stacking: Stacking, poses: [Pose], card: Int, way: Way) {
+  require 0 <= card < poses.size
+  claim every b in 0..poses.size, c in 0..poses.size {
+    not is_knot(poses, stacking, true, card, b, c)
+  }
+
+  claim restacks_only(card, old stacking, stacking)
+  claim every other: Int {
+    if has_passed(old stacking, card, way, other) { has_passed(stacking, card, way, other) }
+  }
+
+  while find_knot(stacking, poses, card) is some((below, above)) {
+    invariant restacks_only(card, old stacking, stacking)
+    invariant every other: Int {
+      if has_passed(old stacking, card, way, other) { has_passed(stacking, card, way, other) }
+    }
+
+    pass(edit stacking, card, way, if way == :up { above } else { below })
+  }
+}
+
+// Finds two cards that make a knot with this one: the one that's below it, and the one above.
+fn find_knot(stacking: Stacking, poses: [Pose], card: Int) -> (Int, Int)? {
+  require 0 <= card < poses.size
+  claim if result is none {
+    every b in 0..poses.size, c in 0..poses.size { not is_knot(poses, stacking, true, card, b, c) }
+  }
+
+  for below in 0..poses.size {
+    for above in 0..poses.size {
+      if is_knot(poses, stacking, true, card, below, above) { return (below, above) }
+    }
+  }
+
+  none
+}

@@ -1,0 +1,42 @@
+// Which card is over which. Cards are known here by their positions in the hand.
+//
+// A list from bottom to top wouldn't do, since tucked cards can form a loop, as the flaps of a box
+// do. So each pair has an answer of its own.
+
+// A later card is over an earlier one, unless the pair is in `swapped`.
+pub type Stacking { swapped: Set<(Int, Int)> = Set() }
+
+pub fn Stacking.new() -> Stacking {
+  claim every a: Int, b: Int { result.is_over(a, b) == (a > b) }
+
+  Stacking {}
+}
+
+pub fn Stacking.is_over(self, upper: Int, lower: Int) -> Bool {
+  if upper > lower { return not @swapped.has((lower, upper)) }
+  upper < lower and @swapped.has((upper, lower))
+}
+
+// Of two cards, exactly one is over the other.
+pub proof fn one_is_over(stacking: Stacking, a: Int, b: Int) {
+  claim (stacking.is_over(a, b) != stacking.is_over(b, a)) == (a != b)
+  claim not stacking.is_over(a, a)
+}
+
+// Changes one pair, and no other.
+pub fn Stacking.put_over(edit self, upper: Int, lower: Int) {
+  require upper != lower
+  claim @is_over(upper, lower)
+  claim every a: Int, b: Int {
+    (a == upper and b == lower)
+      or (a == lower and b == upper)
+      or @is_over(a, b) == (old self).is_over(a, b)
+  }
+
+  if upper < lower { @swapped.add((upper, lower)) } else { @swapped.swap_remove((lower, upper)) }
+}
+
+// Whether the first card is over the second, the second over the third, and that over the first.
+pub fn Stacking.is_loop(self, a: Int, b: Int, c: Int) -> Bool {
+  @is_over(a, b) and @is_over(b, c) and @is_over(c, a)
+}
