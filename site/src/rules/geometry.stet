@@ -29,6 +29,11 @@ pub fn Pose.at(x: F64, y: F64, degrees: F64 = 0.0) -> Pose {
 pub fn Pose.to_table(self, local: Point) -> Point { @center + local.turned(@degrees) }
 pub fn Pose.to_local(self, point: Point) -> Point { (point - @center).turned(-@degrees) }
 
+// Where something lies on the table, if it's fixed to this thing at a local pose.
+pub fn Pose.carrying(self, local: Pose) -> Pose {
+  Pose { center: @to_table(local.center), degrees: @degrees + local.degrees }
+}
+
 pub fn Pose.shifted(self, offset: Point) -> Pose { Pose { ..self, center: @center + offset } }
 
 pub fn Pose.spun(self, degrees: F64) -> Pose {
