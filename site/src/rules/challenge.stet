@@ -1,0 +1,46 @@
+// A challenge can only be made from a layout that solves it.
+import ./cards { Card }
+import ./geometry { Point, Pose }
+import ./judge { Counts, solves, survey }
+import ./layout { Layout }
+import ./mat { pushed_onto_mat }
+import ./slack { has_slack }
+
+pub type Challenge {
+  pub readonly goal: Counts,
+  pub readonly start: Layout,
+  pub readonly answer: Layout,
+}
+  claim 5 <= @start.size() <= 6
+  claim solves(@answer, @goal) and has_slack(@answer)
+  // The answer uses the player's cards and the player's moves, and leaves something to do.
+  claim is_permutation(@start.cards, @answer.cards)
+  claim @start.allows_tucks == @answer.allows_tucks
+  claim not solves(@start, @goal)
+
+// Asks for whatever this layout shows. Returns none if that wouldn't be a fair challenge.
+pub fn Challenge.from_answer(take answer: Layout) -> Challenge? {
+  if not (5 <= answer.size() <= 6) { return none }
+  if answer.cards.any(card => answer.cards.count(other => other == card) > 1) { return none }
+  goal = survey(answer).visible()
+  if not solves(answer, goal) or not has_slack(answer) { return none }
+
+  // The hand is sorted, so that its order gives nothing away.
+  hand = answer.cards.sorted_by(card => (Int(card.suit), card.rank))
+  poses = List.filled_by(hand.size, card => fanned(card, hand.size))
+  start = Layout(hand, poses, answer.allows_tucks)
+  if solves(start, goal) { return none }
+  Challenge { goal, start, answer }
+}
+
+// The cards start in a fan, as if they'd been held in a hand.
+fn fanned(card: Int, hand_size: Int) -> Pose {
+  degrees = (F64(card) / F64(hand_size - 1) - 0.5) * 84.0
+  center = Point { y: 42 } + Point { y: -56 }.turned(degrees)
+  pushed_onto_mat(Pose { center }.spun(degrees))
+}
+
+// Where one of the player's cards is in the answer.
+pub fn Challenge.in_answer(self, card: Card) -> Int {
+  @answer.cards.find(card) else panic("the answer has every card of the hand")
+}
