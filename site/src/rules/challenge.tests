@@ -26,7 +26,7 @@ test "a layout that works, but only just, makes no challenge" {
 
 test "a layout that only just fits the mat makes no challenge" {
   var answer = two_on_six(Pose.at(31.5, 0))
-  answer.place(0, Pose.at(47, 0))
+  answer.place(0, Pose.at(53.5, 0))
   expect survey(answer).is_legal() and Challenge.from_answer(answer) is none
 }
 

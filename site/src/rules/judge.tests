@@ -28,7 +28,7 @@ test "a partly covered pip isn't counted, and spoils a layout whose counts are r
 }
 
 test "a card that's over the rim spoils a layout whose counts are right" {
-  layout = six_under_two(Pose.at(20, 0), Pose.at(51.5, 0))
+  layout = six_under_two(Pose.at(26, 0), Pose.at(57.5, 0))
   expect survey(layout).visible() == Counts { hearts: 3, spades: 2 }
   expect survey(layout).off_mat_count() == 1
   expect not solves(layout, Counts { hearts: 3, spades: 2 })

@@ -2,7 +2,8 @@
 import ./footprint { corner_centers, corner_radius }
 import ./geometry { Point, Pose }
 
-pub const mat_radius = 90.0
+// Four cards can just be woven on it, with room to spare for a shaky hand.
+pub const mat_radius = 96.0
 
 // How far a card sticks out past the rim. It's negative if the card has room to spare.
 pub fn overhang(pose: Pose) -> F64 {
@@ -32,11 +33,11 @@ pub fn room_toward(outward: Point, degrees: F64) -> F64 {
 }
 
 // An upright card's corner arc is centered 28 mm across and 40.5 mm down, and has to stay within
-// 86.5 mm of the middle. So the card can go 48.43 mm to the side, or 41.34 mm down.
+// 92.5 mm of the middle. So the card can go 55.16 mm to the side, or 47.66 mm down.
 test "a card is on the mat until a corner crosses the rim" {
-  expect is_on_mat(Pose.at(48.4, 0)) and not is_on_mat(Pose.at(48.5, 0))
-  expect is_on_mat(Pose.at(0, -41.3)) and not is_on_mat(Pose.at(0, -41.4))
-  expect is_on_mat(Pose.at(41.3, 0, 90)) and not is_on_mat(Pose.at(41.4, 0, 90))
+  expect is_on_mat(Pose.at(55.1, 0)) and not is_on_mat(Pose.at(55.2, 0))
+  expect is_on_mat(Pose.at(0, -47.6)) and not is_on_mat(Pose.at(0, -47.7))
+  expect is_on_mat(Pose.at(47.6, 0, 90)) and not is_on_mat(Pose.at(47.7, 0, 90))
 }
 
 test "a card is pushed onto the mat, and no further" (x: i8, y: i8, degrees: i16) {
