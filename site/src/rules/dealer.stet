@@ -63,8 +63,16 @@ fn lay_out(hand: [Card], style: Style, edit rng: Rng) -> Layout? {
     poses.push(try slide_beneath(hand[poses.size], poses, style, edit rng))
   }
 
-  var layout = Layout(hand.reversed(), poses.reversed(), style.allows_tucks)
-  if style == :woven { layout.tuck(hand.size - 1, :down, hand.size - ring_size) }
+  style.stack(hand.reversed(), poses.reversed())
+}
+
+// Stacks cards from the bottom up. In a weave, the top card is then tucked in to close the ring.
+pub fn Style.stack(self, take cards: List<Card>, take poses: List<Pose>) -> Layout {
+  var layout = Layout(cards, poses, @allows_tucks)
+  if self == :woven {
+    layout.tuck(layout.size() - 1, :down, layout.size() - ring_size)
+  }
+
   layout
 }
 
