@@ -1,0 +1,23 @@
+// Points out what keeps a layout from counting.
+import ../rules/judge { Survey }
+import ../rules/layout { Layout }
+import ../rules/mat { mat_radius }
+import ../rules/pip_shapes { pip_radius }
+import ./shapes { card_path, everywhere, placement }
+
+pub view Faults(layout: Layout, survey: Survey) {
+  live rim = "M {-mat_radius} 0 a {mat_radius} {mat_radius} 0 1 0 0 -0.001 z"
+
+  <clipPath id="off-the-mat"><path d="{everywhere} {@rim}" clip-rule="evenodd"/></clipPath>
+  for card, found in survey.findings key card {
+    pose = layout.poses[card]
+    if not found.is_on_mat {
+      <g clip-path="url(#off-the-mat)">
+        <path class="overhang" d={card_path()} transform={placement(pose)}/>
+      </g>
+    }
+    for at, pip in found.card.pips() if found.sights[at] == :partial key at {
+      <circle class="partial" r={pip_radius + 0.3} transform={placement(pose.carrying(pip))}/>
+    }
+  }
+}

@@ -1,0 +1,39 @@
+// The sentences that the page makes from its numbers.
+import ./rules/cards { Suit }
+import ./rules/judge { Counts, Survey }
+
+// Such as "3 hearts, 1 club, no diamonds and no spades".
+pub fn goal(counts: Counts) -> Text {
+  listed(Suit.all.map(suit => {
+    count = counts.get(suit)
+    if count == 0 { "no {suit.name}" } else { count.with_noun(suit.singular, suit.name) }
+  }))
+}
+
+pub fn listed(items: [Text]) -> Text {
+  [.., _, last] = items else return items.join("")
+  "{items[..items.size - 1].join(", ")} and {last}"
+}
+
+pub fn advice(wanted: Int, visible: Int) -> Text {
+  if visible > wanted { return "hide {visible - wanted}" }
+  if visible < wanted { "show {wanted - visible}" } else { "right" }
+}
+
+// What keeps a layout from counting, if anything does.
+pub fn faults(survey: Survey) -> Text? {
+  var parts = List<Text>()
+  (off_mat, partial) = (survey.off_mat_count(), survey.partial_count())
+  if off_mat > 0 {
+    parts.push("{off_mat.with_noun("card is", "cards are")} off the mat")
+  }
+
+  if partial > 0 {
+    parts.push("{partial.with_noun("pip is", "pips are")} partly covered")
+  }
+
+  if parts.is_empty() { none } else { "{listed(parts)}." }
+}
+
+expect goal(Counts { hearts: 3, clubs: 1 }) == "3 hearts, 1 club, no diamonds and no spades"
+expect [advice(3, 5), advice(3, 2), advice(0, 0)] == ["hide 2", "show 1", "right"]
