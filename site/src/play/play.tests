@@ -1,0 +1,85 @@
+import ../rules/campaign
+
+// The first challenge's fan has the 6♥ at the left and the 4♠, which is card 4, on top at the
+// right.
+fn first() -> Play { Play(campaign.numbered(1)) }
+
+const on_the_four = Point { x: 50, y: 0 }
+const on_the_six = Point { x: -65, y: 0 }
+
+fn slide(edit play: Play, from: Point, to: Point) {
+  play.press(1, from)
+  play.drag(1, to)
+  play.release(1)
+}
+
+test "a press selects the card that shows there, and a tap is no move" {
+  var play = first()
+  slide(edit play, on_the_six, on_the_six)
+  expect play.selected == 0 and not play.can_undo()
+  slide(edit play, Point { y: 85 }, Point {})
+  expect play.selected is none and play.layout == first().layout
+}
+
+test "a drag is one move, which can be undone and redone" {
+  var play = first()
+  play.press(1, on_the_four)
+  play.drag(1, Point { x: 30 })
+  play.drag(1, Point { x: 20 })
+  expect play.layout == first().layout and play.shown() != play.layout
+  play.release(1)
+  moved = copy play.layout
+  expect (moved.poses[4].center.x - first().layout.poses[4].center.x).is_near(-30, 1e-9)
+  play.undo()
+  expect play.layout == first().layout and not play.can_undo()
+  play.redo()
+  expect play.layout == moved
+}
+
+test "a canceled drag leaves no trace, and other moves wait until the card is let go" {
+  var play = first()
+  play.press(1, on_the_four)
+  play.drag(1, Point {})
+  play.restack(:down)
+  play.nudge(Point { x: 1 })
+  play.select(0)
+  play.release(2)
+  expect play.is_holding() and play.selected == 4
+  play.cancel()
+  play.release(1)
+  expect play.shown() == first().layout and not play.can_undo()
+}
+
+test "a buried card is slid by the knob at its middle" {
+  var play = first()
+  middle = play.layout.poses[2].center
+  expect play.layout.card_at(middle) == 3
+  play.select(2)
+  slide(edit play, middle, middle + Point { y: 20 })
+  expect play.layout.poses[2].center == middle + Point { y: 20 }
+}
+
+test "a run of small steps is undone at once, but only for one card" {
+  var play = first()
+  play.select(2)
+  play.nudge(Point { y: 1 })
+  play.spin(5)
+  after_first_card = copy play.layout
+  play.select(1)
+  play.nudge(Point { y: 1 })
+  play.nudge(Point { y: 1 })
+  play.undo()
+  expect play.layout == after_first_card
+  play.undo()
+  expect play.layout == first().layout and not play.can_undo()
+}
+
+test "starting over can be undone" {
+  var play = first()
+  slide(edit play, on_the_four, Point {})
+  moved = copy play.layout
+  play.start_over()
+  expect play.layout == first().layout
+  play.undo()
+  expect play.layout == moved
+}
