@@ -33,3 +33,9 @@ body {
 .masthead { grid-area: masthead }
 .brief { grid-area: brief }
 .stage { grid-area: stage }
+
+.stage {
+  container-type: size;
+  display: grid;
+  place-items: center;
+}

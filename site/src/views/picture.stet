@@ -43,7 +43,7 @@ pub view Cards(layout: Layout, name: Literal) {
 }
 
 // Shows its children only outside these cards of the picture that's called `name`.
-pub view Outside(cards: List<Int>, name: Literal, children: view()) {
+pub view Outside(cards: [Int], name: Literal, children: view()) {
   if cards.first() is some(card) {
     <g clip-path="url(#{name}-outside-{card})">
       <Outside cards={cards[1..]} name={name}>children()</Outside>
