@@ -7,8 +7,7 @@
   --paper: #fcf8ec;
   --gold: #f0c25e;
   --fault: #8b3ff0;
-  --tally-columns: 2;
-  --tally-size: 2.8rem;
+  --fault-text: #c9a4ff;
 }
 
 /* Each suit has a color of its own, which makes it easier to count. */
@@ -17,25 +16,99 @@
 .diamonds { --suit: #d9690b }
 .spades { --suit: #1d2438 }
 
-body {
-  background: radial-gradient(ellipse at 50% 48%, #3d2b20, #1d1510 75%) fixed;
+html {
+  overflow-x: clip;
+  background: #1d1510;
 }
 
+/* On a phone, everything is in one column, with the mat in the middle. */
 .game {
+  --tally-columns: 4;
+  --tally-size: 1.7rem;
+  --slot-width: 2.7rem;
+  --tool-columns: 4;
+
   display: grid;
-  grid-template: "masthead stage tools" auto "brief stage tools" 1fr / 17rem 1fr 17rem;
-  gap: 1rem;
-  height: 100dvh;
-  padding: 1.5rem;
-  background: none;
+  grid-template: "masthead" auto "brief" auto "stage" auto "tools" 1fr / minmax(0, 36rem);
+  justify-content: center;
+  gap: 0.4rem;
+  min-height: 100dvh;
+  padding: 0.5rem 0.75rem;
+  overflow: clip;
+  background: radial-gradient(ellipse at 50% 48%, #43301f, #1d1510 75%);
+}
+
+/* A card that's pulled off the mat goes under the panels. */
+.masthead,
+.brief,
+.tools {
+  z-index: 1;
+  display: grid;
+  align-content: start;
+  gap: var(--panel-gap, 0.45rem);
 }
 
 .masthead { grid-area: masthead }
-.brief { grid-area: brief }
-.stage { grid-area: stage }
+.brief { grid-area: brief; text-align: center }
+.tools { grid-area: tools }
 
 .stage {
+  grid-area: stage;
   container-type: size;
   display: grid;
   place-items: center;
+  height: clamp(19rem, 100dvh - 24rem, min(100vw, 37.5rem));
+  margin-inline: -0.75rem;
+}
+
+h1 {
+  color: var(--gold);
+  font-size: 1.15rem;
+}
+
+.request {
+  margin: 0;
+  font: 1rem / 1.25 var(--font-heading);
+}
+
+.tools h2 {
+  display: none;
+}
+
+/* With more room, the mat fills the middle of the window, and has a panel on each side. */
+@media (min-width: 46rem) and (orientation: landscape) {
+  .game {
+    --tally-columns: 2;
+    --tally-size: clamp(1.7rem, 5.5vh, 2.8rem);
+    --slot-width: clamp(2.7rem, min(5vw, 9vh), 4.4rem);
+    --panel-width: clamp(13.5rem, 20vw, 18rem);
+    --panel-gap: clamp(0.45rem, 1.8vh, 1rem);
+
+    grid-template:
+      "masthead stage tools" auto
+      "brief stage tools" 1fr
+      / var(--panel-width) minmax(0, 105dvh) var(--panel-width);
+    gap: var(--panel-gap) 1rem;
+    padding: clamp(0.5rem, 3vh, 2rem) 1.5rem;
+  }
+
+  .stage {
+    position: sticky;
+    top: 0;
+    height: 100dvh;
+    margin: calc(-1 * clamp(0.5rem, 3vh, 2rem)) -0.5rem;
+  }
+
+  .brief { text-align: start }
+  h1 { font-size: clamp(1.3rem, 2.3vw, 2rem) }
+  .request { font-size: clamp(1rem, 2.8vh, 1.35rem) }
+
+  .tools h2 {
+    display: block;
+    color: var(--muted-foreground);
+    font: 600 0.75rem / 2.4 var(--font-sans);
+    letter-spacing: 0.1em;
+    text-align: center;
+    text-transform: uppercase;
+  }
 }

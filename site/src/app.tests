@@ -1,4 +1,7 @@
 import test_tabs { css, open_tab }
+import ./hands { copy_answer, drag, hold, in_sight, is_solved, lies_at, status }
+import ./rules/campaign
+import ./rules/geometry { Point, Pose }
 
 with test_tabs
 
@@ -7,4 +10,65 @@ test "the page opens on the first challenge, with its cards in a fan" {
   expect tab.is_visible("Show exactly 3 hearts, 1 club, no diamonds and no spades.")
   expect tab.texts(css(".wanted strong")) == ["3", "1", "0", "0"]
   expect tab.count(css(".face")) == 5 and tab.count(css(".face .pip")) == 6 + 1 + 3 + 2 + 4
+}
+
+test "a layout is solved when the card is put down, and only while it stays right" {
+  tab = open_tab("/")
+  copy_answer(tab, campaign.numbered(1))
+  expect is_solved(tab) and in_sight(tab) == "3 1 0 0"
+
+  hold(tab, Point { x: -40 }, Point { x: -45 })
+  expect status(tab) == "That's it. Let go!"
+  tab.pointer_up()
+  expect is_solved(tab)
+
+  drag(tab, Point { x: -45 }, Point { x: -56 })
+  expect in_sight(tab) == "3 1 0 0" and status(tab) == "3 pips are partly covered."
+  drag(tab, Point { x: -45 }, Point { x: -58 })
+  expect in_sight(tab) == "6 1 0 0" and status(tab) == "No pip is cut. Now get the counts right."
+}
+
+test "the buttons restack and spin the selected card, and take that back" {
+  tab = open_tab("/")
+  expect tab.texts(css(".showing")) == ["1 of 6", "0 of 1", "0 of 3", "0 of 2", "4 of 4"]
+  expect ["To top", "Spin left", "Undo", "Redo", "Start over"].all(it => tab.is_disabled(it))
+  tab.click("6 of hearts")
+  tab.click("To top")
+  expect tab.texts(css(".showing"))[0] == "6 of 6"
+  tab.click("To bottom")
+  expect tab.texts(css(".showing"))[0] == "1 of 6"
+  tab.click("Undo")
+  expect tab.texts(css(".showing"))[0] == "6 of 6"
+
+  tab.click("3 of diamonds")
+  tab.click("Spin right")
+  tab.click("Spin right")
+  tab.click("Spin left")
+  expect lies_at(tab, "3♦", Pose.at(0, -14, 5))
+  tab.click("Start over")
+  expect lies_at(tab, "3♦", Pose.at(0, -14)) and in_sight(tab) == "1 0 0 4"
+}
+
+test "the keys select, slide, spin and restack" {
+  tab = open_tab("/")
+  for key in [
+    "right", "3", "6", "right", "right", "left", "shift+down", "up", "shift+e", "q", "t",
+  ] {
+    tab.press(key)
+  }
+
+  expect lies_at(tab, "3♦", Pose.at(1, -5, 14)) and tab.texts(css(".showing"))[2] == "3 of 3"
+  tab.press("ctrl+z")
+  tab.press("ctrl+z")
+  expect lies_at(tab, "3♦", Pose.at(0, -14))
+  tab.press("ctrl+shift+z")
+  expect lies_at(tab, "3♦", Pose.at(1, -5, 14))
+}
+
+test "Escape puts back a card that's being dragged" {
+  tab = open_tab("/")
+  hold(tab, Point { x: -26, y: -52 }, Point { x: -26, y: -22 })
+  tab.press("escape")
+  tab.pointer_up()
+  expect lies_at(tab, "3♦", Pose.at(0, -14)) and tab.is_disabled("Undo")
 }

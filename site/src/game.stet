@@ -1,4 +1,5 @@
 // The page's state. Every change to the cards goes through `act`.
+import ./play/commands { Action }
 import ./play/play { Play }
 import ./rules/campaign
 import ./rules/judge
@@ -10,6 +11,8 @@ pub live survey = judge.survey(@layout)
 pub live is_solved = @play.is_solved()
 
 pub fn act(change: fn(edit Play)) { change(edit @play) }
+
+pub fn run(action: Action) { act(it => commands.apply(edit it, action)) }
 
 // A button that's let go in another window is never reported.
 task drop_card_on_blur {

@@ -1,5 +1,7 @@
 // What a player's hands and eyes do, for the page tests.
 import test_tabs { BrowserTab, css, role }
+import ./rules/cards { Card }
+import ./rules/challenge { Challenge }
 import ./rules/geometry { Point, Pose }
 
 pub fn mat() -> Text { role(:img, "The mat") }
@@ -33,4 +35,25 @@ pub fn in_sight(tab: BrowserTab) -> Text {
   tab.texts(css(".seen")).map(text => text.replace(" in sight", "")).join(" ")
 }
 
-pub fn status(tab: BrowserTab) -> Text { tab.texts(css(".brief [role=status]")).join("") }
+pub fn status(tab: BrowserTab) -> Text { tab.texts(css(".verdict")).join("") }
+
+// Puts a card at a pose by its knobs, and on top of the others.
+pub fn lay_on_top(tab: BrowserTab, card: Card, wanted: Pose) {
+  tab.click(card.name())
+  tab.click("To top")
+  name = card.short_name()
+  drag(tab, pose_of(tab, name).center, Point {})
+  knob = Point { y: -51 }
+  drag(tab, pose_of(tab, name).to_table(knob), knob.turned(wanted.degrees))
+  drag(tab, Point {}, wanted.center)
+}
+
+// Copies a challenge's answer from the bottom up, and stops if it's solved early.
+pub fn copy_answer(tab: BrowserTab, challenge: Challenge) {
+  for at, card in challenge.answer.cards {
+    if is_solved(tab) { return }
+    lay_on_top(tab, card, challenge.answer.poses[at])
+  }
+}
+
+pub fn is_solved(tab: BrowserTab) -> Bool { status(tab).starts_with("Only those pips!") }

@@ -1,0 +1,19 @@
+// Says how the layout stands.
+import ../game
+import ../wording
+
+pub view Verdict() {
+  live faults = wording.faults(game.survey)
+
+  <div class="verdict" class.solved={game.is_solved} role="status">
+    if game.is_solved {
+      <strong>"Only those pips!"</strong>
+    } else if @faults is some(faults) {
+      <p class="fault">{faults}</p>
+    } else if game.survey.visible() == game.play.challenge.goal {
+      <p>"That's it. Let go!"</p>
+    } else {
+      <p>"No pip is cut. Now get the counts right."</p>
+    }
+  </div>
+}
