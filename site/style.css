@@ -39,7 +39,6 @@ html {
 }
 
 /* A card that's pulled off the mat goes under the panels. */
-.masthead,
 .brief,
 .tools {
   z-index: 1;
@@ -48,7 +47,6 @@ html {
   gap: var(--panel-gap, 0.45rem);
 }
 
-.masthead { grid-area: masthead }
 .brief { grid-area: brief; text-align: center }
 .tools { grid-area: tools }
 
@@ -59,11 +57,6 @@ html {
   place-items: center;
   height: clamp(19rem, 100dvh - 24rem, min(100vw, 37.5rem));
   margin-inline: -0.75rem;
-}
-
-h1 {
-  color: var(--gold);
-  font-size: 1.15rem;
 }
 
 .request {
@@ -100,7 +93,6 @@ h1 {
   }
 
   .brief { text-align: start }
-  h1 { font-size: clamp(1.3rem, 2.3vw, 2rem) }
   .request { font-size: clamp(1rem, 2.8vh, 1.35rem) }
 
   .tools h2 {
@@ -111,4 +103,15 @@ h1 {
     text-align: center;
     text-transform: uppercase;
   }
+}
+
+dialog > header {
+  display: flex;
+  align-items: center;
+  justify-content: space-between;
+}
+
+dialog h2 {
+  color: var(--gold);
+  font-size: 1.6rem;
 }

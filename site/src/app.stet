@@ -1,22 +1,29 @@
+import site
 import widgets/shortcuts
+import widgets/toasts
 import ./game
 import ./play/commands { keys_for }
 import ./views/goal { Goal }
 import ./views/hand { Hand }
+import ./views/masthead { Masthead }
 import ./views/table { Table }
 import ./views/tools { CardTools, HistoryTools }
 import ./views/verdict { Verdict }
+import ./views/victory { Victory }
 import ./wording
+
+const config = site.Config { base: "./" }
 
 view Page() {
   var keys = shortcuts.Listener()
   live goal = game.play.challenge.goal
 
+  <title>"{game.current.title()} · Only These Pips"</title>
   <main
     class="game dark"
     on.keydown={if @keys.press(event, keys_for(game.play)) is some(action) { game.run(action) }}
   >
-    <header class="masthead"><h1>"Only These Pips"</h1></header>
+    <Masthead/>
     <section class="brief" aria-label="The challenge">
       <p class="request">"Show exactly {wording.goal(@goal)}."</p>
       <Goal goal={@goal} visible={game.survey.visible()}/>
@@ -26,8 +33,9 @@ view Page() {
     <section class="tools" aria-label="Cards and moves">
       <h2>"Your cards"</h2>
       <Hand/>
-      <CardTools/>
+      if game.is_solved and game.play.selected is none { <Victory/> } else { <CardTools/> }
       <HistoryTools/>
     </section>
+    <toasts.ToastList/>
   </main>
 }

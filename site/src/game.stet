@@ -1,9 +1,14 @@
 // The page's state. Every change to the cards goes through `act`.
+import router
+import widgets/toasts
 import ./play/commands { Action }
 import ./play/play { Play }
-import ./rules/campaign
+import ./play/puzzle { Puzzle, seed_count }
+import ./rules/campaign { Number }
+import ./rules/dealer { Style }
 import ./rules/judge
 
+pub var current = Puzzle.numbered(1)
 pub var play = Play(campaign.numbered(1))
 
 pub live layout = @play.shown()
@@ -13,6 +18,39 @@ pub live is_solved = @play.is_solved()
 pub fn act(change: fn(edit Play)) { change(edit @play) }
 
 pub fn run(action: Action) { act(it => commands.apply(edit it, action)) }
+
+// The address says which challenge is open, so Back works, and a link can be sent to a friend.
+pub fn go_to(puzzle: Puzzle) { router.push("?challenge={puzzle.id()}") }
+
+pub fn deal(style: Style) { go_to(:dealt(style, Random.below(seed_count))) }
+
+// After the last numbered challenge, the deals go on in the same style.
+pub fn go_on() {
+  if @current is :numbered(number) and Number.of(number + 1) is some(next) {
+    go_to(:numbered(next))
+  } else {
+    deal(@current.style())
+  }
+}
+
+live requested_id = router.query("challenge")
+
+task follow_address {
+  restart on @requested_id
+
+  if @requested_id is some(id) {
+    if Puzzle.from_id(id) is some(puzzle) and open(puzzle) { return }
+    toasts.show("There's no such challenge, so here's another.", kind: :warning)
+  }
+
+  router.replace("?challenge=1")
+}
+
+fn open(puzzle: Puzzle) -> Bool {
+  @play = Play(puzzle.challenge() else return false)
+  @current = puzzle
+  true
+}
 
 // A button that's let go in another window is never reported.
 task drop_card_on_blur {

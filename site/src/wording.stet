@@ -1,6 +1,21 @@
 // The sentences that the page makes from its numbers.
 import ./rules/cards { Suit }
+import ./rules/dealer { Style }
 import ./rules/judge { Counts, Survey }
+
+pub table chapter_title(style: Style) -> Str {
+  :gentle  => "First hands"
+  :sharp   => "Sharp angles"
+  :crowded => "Full table"
+  :woven   => "Woven"
+}
+
+pub table chapter_summary(style: Style) -> Str {
+  :gentle  => "Five low cards"
+  :sharp   => "More pips, and awkward numbers"
+  :crowded => "Six cards, and you may tuck"
+  :woven   => "No plain stack will do"
+}
 
 // Such as "3 hearts, 1 club, no diamonds and no spades".
 pub fn goal(counts: Counts) -> Text {

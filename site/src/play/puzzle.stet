@@ -1,0 +1,48 @@
+// Which challenge is meant, and how an address names it.
+import ../rules/campaign { Number }
+import ../rules/challenge { Challenge }
+import ../rules/dealer { Style }
+
+pub type Seed = Int where 0 <= it < seed_count
+pub const seed_count = 1_000_000
+
+pub type Puzzle = numbered(Number) | dealt(Style, Seed)
+
+// Such as "7" or "sharp-1234".
+pub fn Puzzle.id(self) -> Text {
+  match self {
+    :numbered(number) => "{number}"
+    :dealt(style, seed) => "{style.name}-{seed}"
+  }
+}
+
+pub fn Puzzle.from_id(id: Str) -> Puzzle? {
+  (first, rest) = id.cut('-')
+  seed = rest else return :numbered(try Number.of(try first.to_int()))
+  :dealt(try Style.from_name(first), try Seed.of(try seed.to_int()))
+}
+
+pub fn Puzzle.challenge(self) -> Challenge? {
+  match self {
+    :numbered(number) => campaign.numbered(number)
+    :dealt(style, seed) => dealer.deal(style, seed)
+  }
+}
+
+pub fn Puzzle.style(self) -> Style {
+  match self {
+    :numbered(number) => campaign.style_of(number)
+    :dealt(style, _) => style
+  }
+}
+
+pub fn Puzzle.title(self) -> Text {
+  match self {
+    :numbered(number) => "Challenge {number}"
+    :dealt(_, seed) => "Deal {seed}"
+  }
+}
+
+test "an id reads back" (puzzle: Puzzle) { expect Puzzle.from_id(puzzle.id()) == puzzle }
+
+expect Puzzle.from_id(each("", "0", "25", "-1", "sharp", "sharp-", "sharp--1", "blunt-1")) is none

@@ -1,0 +1,14 @@
+.victory {
+  display: flex;
+  flex-wrap: wrap;
+  gap: 0.4rem;
+}
+
+.victory button {
+  flex: 1 1 9rem;
+  height: 2.9rem;
+}
+
+.primary {
+  font-weight: 700;
+}
