@@ -8,6 +8,7 @@ import ./views/hand { Hand }
 import ./views/masthead { Masthead }
 import ./views/table { Table }
 import ./views/tools { CardTools, HistoryTools }
+import ./views/tucks { Tucks }
 import ./views/verdict { Verdict }
 import ./views/victory { Victory }
 import ./wording
@@ -33,7 +34,12 @@ view Page() {
     <section class="tools" aria-label="Cards and moves">
       <h2>"Your cards"</h2>
       <Hand/>
-      if game.is_solved and game.play.selected is none { <Victory/> } else { <CardTools/> }
+      if game.is_solved and game.play.selected is none {
+        <Victory/>
+      } else {
+        <CardTools/>
+        if game.layout.allows_tucks { <Tucks/> }
+      }
       <HistoryTools/>
     </section>
     <toasts.ToastList/>

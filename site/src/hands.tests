@@ -50,9 +50,14 @@ pub fn lay_on_top(tab: BrowserTab, card: Card, wanted: Pose) {
 
 // Copies a challenge's answer from the bottom up, and stops if it's solved early.
 pub fn copy_answer(tab: BrowserTab, challenge: Challenge) {
-  for at, card in challenge.answer.cards {
+  answer = challenge.answer
+  for at, card in answer.cards {
     if is_solved(tab) { return }
-    lay_on_top(tab, card, challenge.answer.poses[at])
+    lay_on_top(tab, card, answer.poses[at])
+  }
+
+  for other in answer.cards_over(answer.size() - 1) {
+    tab.click("Slip under {answer.cards[other].name()}")
   }
 }
 

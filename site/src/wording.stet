@@ -1,5 +1,6 @@
 // The sentences that the page makes from its numbers.
-import ./rules/cards { Suit }
+import ./play/play { Slip }
+import ./rules/cards { Card, Suit }
 import ./rules/dealer { Style }
 import ./rules/judge { Counts, Survey }
 
@@ -48,6 +49,12 @@ pub fn faults(survey: Survey) -> Text? {
   }
 
   if parts.is_empty() { none } else { "{listed(parts)}." }
+}
+
+pub fn slip(slip: Slip, hand: [Card]) -> Text {
+  others = listed(slip.past.map(other => "the {hand[other].short_name()}"))
+  way = if slip.way == :up { "over" } else { "under" }
+  "The {hand[slip.card].short_name()} also had to go {way} {others}."
 }
 
 expect goal(Counts { hearts: 3, clubs: 1 }) == "3 hearts, 1 club, no diamonds and no spades"

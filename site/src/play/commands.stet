@@ -10,6 +10,7 @@ pub type Action =
   | nudge(Point)
   | spin(F64)
   | restack(Way)
+  | tuck(Int)
   | undo
   | redo
   | start_over
@@ -21,6 +22,7 @@ pub fn apply(edit play: Play, action: Action) {
     :nudge(offset) => play.nudge(offset)
     :spin(degrees) => play.spin(degrees)
     :restack(way) => play.restack(way)
+    :tuck(other) => play.tuck(other)
     :undo => play.undo()
     :redo => play.redo()
     :start_over => play.start_over()

@@ -6,11 +6,15 @@ import ../rules/judge { solves }
 import ../rules/layout { Layout, Way }
 import ./grip { Grip, Hold, held_by_rim, knob_reach, spin_knobs, spun_in_place }
 
+// A card that had to pass others, unasked, because real cards can't go through each other.
+pub data Slip { card: Int, way: Way, past: List<Int> }
+
 pub type Play {
   pub readonly challenge: Challenge,
   // A card that's being held isn't moved here until it's let go.
   pub readonly layout: Layout,
   pub readonly selected: Int? = none,
+  pub readonly last_slip: Slip? = none,
   grip: Grip? = none,
   history: undo.History<Layout> = undo.History<Layout>.new(),
   // A run of small steps by one card is undone all at once.
@@ -72,10 +76,12 @@ pub fn Play.drag(edit self, pointer: Int, to: Point) {
 }
 
 pub fn Play.release(edit self, pointer: Int) {
-  if edit @grip is some(grip) and not grip.remove_pointer(pointer) { return }
+  edit grip = @grip else return
+  if not grip.remove_pointer(pointer) { return }
+  card = grip.card
   dropped = @shown()
   @grip = none
-  @commit(dropped)
+  @commit(dropped, slip: slip_between(@layout, dropped, card, :down))
 }
 
 // Puts a held card back where it was.
@@ -99,6 +105,24 @@ pub fn Play.restack(edit self, way: Way) {
   @commit(next)
 }
 
+// Tucks the selected card under one that it's over, or brings it over one that it's under.
+pub fn Play.tuck(edit self, other: Int) {
+  card = @free_card() else return
+  if not @layout.are_touching(card, other) { return }
+  way: Way = if @layout.is_over(card, other) { :down } else { :up }
+  var next = @layout
+  next.tuck(card, way, other)
+  @commit(next, slip: slip_between(@layout, next, card, way, asked: other))
+}
+
+fn slip_between(before: Layout, after: Layout, card: Int, way: Way, asked: Int? = none) -> Slip? {
+  past = after.positions().filter(other => {
+    asked != other and after.is_over(card, other) != before.is_over(card, other)
+  })
+
+  if past.is_empty() { none } else { Slip { card, way, past } }
+}
+
 pub fn Play.start_over(edit self) {
   @cancel()
   @selected = none
@@ -110,13 +134,13 @@ pub fn Play.can_redo(self) -> Bool { @history.can_redo() }
 
 pub fn Play.undo(edit self) {
   if @is_holding() { return }
-  @stepping_card = none
+  (@stepping_card, @last_slip) = (none, none)
   @history.undo(edit @layout)
 }
 
 pub fn Play.redo(edit self) {
   if @is_holding() { return }
-  @stepping_card = none
+  (@stepping_card, @last_slip) = (none, none)
   @history.redo(edit @layout)
 }
 
@@ -129,15 +153,22 @@ fn Play.step(edit self, card: Int, pose: Pose) {
   var next = @layout
   next.place(card, pose)
   if next == @layout { return }
-  @commit(next, joins_last_move: @stepping_card == card)
+  slip = slip_between(@layout, next, card, :down)
+  @commit(next, slip: slip, joins_last_move: @stepping_card == card)
   @stepping_card = card
 }
 
-fn Play.commit(edit self, take next: Layout, joins_last_move: Bool = false) {
+fn Play.commit(
+  edit self,
+  take next: Layout,
+  take slip: Slip? = none,
+  joins_last_move: Bool = false,
+) {
   if next == @layout { return }
   before = replace(edit @layout, next)
   if not joins_last_move { @history.record(before) }
   @stepping_card = none
+  @last_slip = slip
 
   // The knobs are put away, so that the finished layout can be admired.
   if @is_solved() { @selected = none }

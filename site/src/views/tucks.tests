@@ -1,0 +1,57 @@
+import test_tabs { BrowserTab, css, open_tab, role }
+import ../hands { copy_answer, drag, in_sight, is_solved, lay_on_top, pose_of }
+import ../rules/campaign
+import ../rules/cards { Card }
+import ../rules/geometry { Point, Pose }
+
+with test_tabs
+
+test "tucks are offered from challenge 13" {
+  (number, is_offered) = each((12, false), (13, true))
+  tab = open_tab("/?challenge={number}")
+  tab.press("1")
+  expect tab.is_visible(role(:group, "Tuck the selected card")) == is_offered
+}
+
+fn showing(tab: BrowserTab) -> Text { tab.texts(css(".showing")).join(", ") }
+
+// Challenge 13's fan is 4♥ 6♥ 8♥ 4♣ 7♦ 7♠, from the bottom up, and they all meet at its foot.
+test "a card can be tucked between two others, and says which it had to pass" {
+  tab = open_tab("/?challenge=13")
+  tab.click("7 of spades")
+  tab.click("Slip under 4 of clubs")
+  expect tab.texts(css(".tucks button")) == ["under 4", "under 6", "under 8", "over 4", "over 7"]
+  expect tab.is_visible("The 7♠ also had to go under the 7♦.")
+  expect showing(tab).contains("7 of 7, ") and not showing(tab).ends_with("7 of 7")
+  tab.click("Undo")
+  expect showing(tab).ends_with("7 of 7")
+  expect not tab.is_visible("The 7♠ also had to go under the 7♦.")
+}
+
+test "a card can't be tucked under one that it doesn't touch" {
+  tab = open_tab("/?challenge=13")
+  lay_on_top(tab, Card { rank: 4, suit: :hearts }, Pose.at(-40, 0))
+  lay_on_top(tab, Card { rank: 7, suit: :spades }, Pose.at(40, 0))
+  expect tab.is_disabled("Slip under 4 of hearts") and tab.is_enabled("Slip under 7 of diamonds")
+}
+
+// In challenge 19's answer, each of four fives hides one pip of the next.
+test "a weave is drawn as it's judged, and comes undone if its hole is closed" {
+  tab = open_tab("/?challenge=19")
+  copy_answer(tab, campaign.numbered(19))
+  expect is_solved(tab) and in_sight(tab) == "4 4 4 4"
+  for (lower, upper) in [("5♣", "5♠"), ("5♠", "5♥"), ("5♥", "5♦"), ("5♦", "5♣")] {
+    expect is_drawn_under(tab, lower, upper) and not is_drawn_under(tab, upper, lower)
+  }
+
+  drag(tab, pose_of(tab, "5♦").center, Point {})
+  expect tab.texts(css(".slip"))[0].starts_with("The 5♦ also had to go under the 5♥")
+  expect not is_solved(tab)
+}
+
+// Whether one card is clipped by an outline that lies where the other does.
+fn is_drawn_under(tab: BrowserTab, lower: Str, upper: Str) -> Bool {
+  place = tab.attribute(css("[data-card='{upper}']"), "transform") else panic("no {upper}")
+  clip = tab.attribute(css("clipPath:has([transform='{place}'])"), "id") else panic("no outline")
+  tab.count(css("[clip-path='url(#{clip})'] [data-card='{lower}']")) == 1
+}
