@@ -6,6 +6,7 @@
   --font-heading: "Iowan Old Style", "Palatino Linotype", Palatino, "Liberation Serif", serif;
   --paper: #fcf8ec;
   --gold: #f0c25e;
+  --hint: #7fdcf7;
   --fault: #8b3ff0;
   --fault-text: #c9a4ff;
 }
@@ -26,10 +27,10 @@ html {
   --tally-columns: 4;
   --tally-size: 1.7rem;
   --slot-width: 2.7rem;
-  --tool-columns: 4;
+  --victory-area: victory;
 
   display: grid;
-  grid-template: "masthead" auto "brief" auto "stage" auto "tools" 1fr / minmax(0, 36rem);
+  grid-template: "masthead" "brief" "stage" "victory" "tools" "coach" 1fr / minmax(0, 36rem);
   justify-content: center;
   gap: 0.4rem;
   min-height: 100dvh;
@@ -71,6 +72,7 @@ html {
 /* With more room, the mat fills the middle of the window, and has a panel on each side. */
 @media (min-width: 46rem) and (orientation: landscape) {
   .game {
+    --victory-area: coach;
     --tally-columns: 2;
     --tally-size: clamp(1.7rem, 5.5vh, 2.8rem);
     --slot-width: clamp(2.7rem, min(5vw, 9vh), 4.4rem);
@@ -79,7 +81,8 @@ html {
 
     grid-template:
       "masthead stage tools" auto
-      "brief stage tools" 1fr
+      "brief stage tools" auto
+      "coach stage tools" 1fr
       / var(--panel-width) minmax(0, 105dvh) var(--panel-width);
     gap: var(--panel-gap) 1rem;
     padding: clamp(0.5rem, 3vh, 2rem) 1.5rem;

@@ -3,6 +3,7 @@ import widgets/shortcuts
 import widgets/toasts
 import ./game
 import ./play/commands { keys_for }
+import ./views/coach { Coach }
 import ./views/goal { Goal }
 import ./views/hand { Hand }
 import ./views/masthead { Masthead }
@@ -31,17 +32,15 @@ view Page() {
       <Verdict/>
     </section>
     <div class="stage"><Table/></div>
+    if game.is_solved { <Victory/> }
     <section class="tools" aria-label="Cards and moves">
       <h2>"Your cards"</h2>
       <Hand/>
-      if game.is_solved and game.play.selected is none {
-        <Victory/>
-      } else {
-        <CardTools/>
-        if game.layout.allows_tucks { <Tucks/> }
-      }
+      <CardTools/>
+      if game.layout.allows_tucks { <Tucks/> }
       <HistoryTools/>
     </section>
+    if not game.is_solved { <Coach/> }
     <toasts.ToastList/>
   </main>
 }

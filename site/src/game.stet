@@ -2,6 +2,7 @@
 import router
 import widgets/toasts
 import ./play/commands { Action }
+import ./play/hints { Hints }
 import ./play/play { Play }
 import ./play/puzzle { Puzzle, seed_count }
 import ./rules/campaign { Number }
@@ -10,6 +11,7 @@ import ./rules/judge
 
 pub var current = Puzzle.numbered(1)
 pub var play = Play(campaign.numbered(1))
+pub var hints = Hints.unused
 
 pub live layout = @play.shown()
 pub live survey = judge.survey(@layout)
@@ -18,6 +20,8 @@ pub live is_solved = @play.is_solved()
 pub fn act(change: fn(edit Play)) { change(edit @play) }
 
 pub fn run(action: Action) { act(it => commands.apply(edit it, action)) }
+
+pub fn take_hint() { @hints = @hints.next() }
 
 // The address says which challenge is open, so Back works, and a link can be sent to a friend.
 pub fn go_to(puzzle: Puzzle) { router.push("?challenge={puzzle.id()}") }
@@ -49,6 +53,7 @@ task follow_address {
 fn open(puzzle: Puzzle) -> Bool {
   @play = Play(puzzle.challenge() else return false)
   @current = puzzle
+  @hints = :unused
   true
 }
 

@@ -1,8 +1,10 @@
 // The sentences that the page makes from its numbers.
 import ./play/play { Slip }
+import ./play/puzzle { Puzzle }
 import ./rules/cards { Card, Suit }
 import ./rules/dealer { Style }
 import ./rules/judge { Counts, Survey }
+import ./rules/layout { Layout }
 
 pub table chapter_title(style: Style) -> Str {
   :gentle  => "First hands"
@@ -16,6 +18,28 @@ pub table chapter_summary(style: Style) -> Str {
   :sharp   => "More pips, and awkward numbers"
   :crowded => "Six cards, and you may tuck"
   :woven   => "No plain stack will do"
+}
+
+pub fn tip(puzzle: Puzzle) -> Text {
+  match (puzzle, puzzle.style()) {
+    (:numbered(1), _) =>
+      "Every card has to stay on the mat. To be rid of one, hide it under another."
+    (:numbered(2), _) => "Select a card and drag one of its round knobs to spin it."
+    (_, :gentle) => "The top card always shows all of its pips, so choose that one first."
+    (_, :sharp) => "A slanting edge or a corner can take one pip from a row, and leave the next."
+    (_, :crowded) => "You may now tuck a card between two others, without disturbing the rest."
+    (_, :woven) => "Whichever card is on top shows too much, so none can be. Set four round a hole,"
+      + " each over the next, and tuck in the last like the flap of a box."
+  }
+}
+
+// How an answer is stacked. Its cards are in order from the bottom, but for the top one's tucks.
+pub fn stacking(answer: Layout) -> Text {
+  names = answer.cards.map(card => card.short_name())
+  order = "From the bottom up: {names.join(", ")}."
+  top = answer.size() - 1
+  tucks = answer.cards_over(top).map(other => "the {names[other]}")
+  if tucks.is_empty() { order } else { "{order} Then slip the {names[top]} under {listed(tucks)}." }
 }
 
 // Such as "3 hearts, 1 club, no diamonds and no spades".

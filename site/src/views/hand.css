@@ -54,3 +54,10 @@
 .faulty .showing::before {
   content: "○ " / "Needs moving. ";
 }
+
+.aim {
+  border-radius: 1em;
+  background: var(--hint);
+  color: #06242e;
+  font-weight: 600;
+}

@@ -1,5 +1,6 @@
 // All the cards, face up, so that even a buried one can be seen and selected.
 import ../game
+import ../play/hints { pips_to_show }
 import ../rules/footprint { card_height, card_width }
 import ../rules/judge { Finding }
 import ./shapes { CardFace }
@@ -28,5 +29,8 @@ view Slot(card: Int, found: Finding) {
       </svg>
     </button>
     <small class="showing">"{found.count(:visible)} of {found.card.rank}"</small>
+    if game.hints != :unused {
+      <small class="aim">"aim: {pips_to_show(game.play.challenge, found.card)}"</small>
+    }
   </div>
 }

@@ -9,3 +9,15 @@
   stroke: var(--fault);
   stroke-width: 1;
 }
+
+.target {
+  fill: none;
+  stroke: #19b4e0;
+  stroke-width: 0.35;
+  pointer-events: none;
+}
+
+.target path {
+  fill: rgb(25 180 224 / 0.1);
+  stroke-width: 0.8;
+}

@@ -1,10 +1,13 @@
-// Points out what keeps a layout from counting.
+// What's drawn over the cards, to point something out.
+import ../rules/cards { Card }
+import ../rules/geometry { Pose }
 import ../rules/judge { Survey }
 import ../rules/layout { Layout }
 import ../rules/mat { mat_radius }
 import ../rules/pip_shapes { pip_radius }
-import ./shapes { card_path, everywhere, placement }
+import ./shapes { Pip, card_path, everywhere, placement }
 
+// What keeps a layout from counting.
 pub view Faults(layout: Layout, survey: Survey) {
   live rim = "M {-mat_radius} 0 a {mat_radius} {mat_radius} 0 1 0 0 -0.001 z"
 
@@ -20,4 +23,12 @@ pub view Faults(layout: Layout, survey: Survey) {
       <circle class="partial" r={pip_radius + 0.3} transform={placement(pose.carrying(pip))}/>
     }
   }
+}
+
+// Where a card could go. Its pips are there to show which way up it is.
+pub view Target(card: Card, pose: Pose) {
+  <g class="target" transform={placement(pose)}>
+    <path d={card_path()}/>
+    for at, pip in card.pips() key at { <Pip suit={card.suit} pose={pip}/> }
+  </g>
 }

@@ -1,8 +1,9 @@
 // The table that's played on. It turns pointer events into millimeters, and the rules say what
 // they've touched.
 import ../game
+import ../play/hints { pose_in_answer }
 import ../rules/geometry { Point }
-import ./marks { Faults }
+import ./marks { Faults, Target }
 import ./picture { Cards, Mat }
 import ./selection { Selection }
 
@@ -27,7 +28,13 @@ pub view Table() {
     <Mat/>
     <Cards layout={game.layout} name="table"/>
     <Faults layout={game.layout} survey={game.survey}/>
-    if game.play.selected is some(card) { <Selection layout={game.layout} card={card}/> }
+    if game.play.selected is some(card) {
+      if game.hints == :picture {
+        face = game.layout.cards[card]
+        <Target card={face} pose={pose_in_answer(game.play.challenge, face)}/>
+      }
+      <Selection layout={game.layout} card={card}/>
+    }
   </svg>
 }
 

@@ -1,29 +1,16 @@
 .toolbar {
   display: grid;
+  grid-template-columns: repeat(4, minmax(0, 1fr));
   gap: 0.4rem;
-}
-
-.toolbar button {
-  min-width: 0;
-  padding-inline: 0.3rem;
-  touch-action: manipulation;
-}
-
-.card-tools {
-  grid-template-columns: repeat(var(--tool-columns), 1fr);
-}
-
-.history {
-  grid-auto-columns: 1fr;
-  grid-auto-flow: column;
 }
 
 .toolbar button {
   flex-direction: column;
   gap: 0.15rem;
   height: auto;
-  padding-block: 0.4rem;
-  font-size: 0.78rem;
+  padding: 0.4rem 0;
+  font-size: clamp(0.66rem, var(--panel-width, 18rem) / 23, 0.78rem);
+  touch-action: manipulation;
 }
 
 .history button {

@@ -1,4 +1,4 @@
-// The buttons that move the selected card, and those that take moves back.
+// The buttons that move the selected card, and those that help when it goes wrong.
 import icons { Icon }
 import ../game
 import ../play/commands { Action }
@@ -8,7 +8,7 @@ const spin_step = 5.0
 pub view CardTools() {
   live is_off = game.play.selected is none
 
-  <div class="toolbar card-tools" role="group" aria-label="Move the selected card">
+  <div class="toolbar" role="group" aria-label="Move the selected card">
     <Tool label="Spin left" action={:spin(-spin_step)} disabled={@is_off}>
       <Icon name={icons.rotate_ccw}/>
     </Tool>
@@ -37,7 +37,18 @@ pub view HistoryTools() {
     <Tool label="Start over" action={:start_over} disabled={@is_untouched}>
       <Icon name={icons.refresh_ccw}/>
     </Tool>
+    <button disabled={game.hints == :picture} on.click={ask_for_hint(event)}>
+      <Icon name={icons.lightbulb}/>
+      if game.hints == :unused { "Hint" } else { "Answer" }
+    </button>
   </div>
+}
+
+// A double click on Hint mustn't give away the answer.
+fn ask_for_hint(event: PointerEvent) {
+  if event.click_count > 1 { return }
+  game.take_hint()
+  if game.hints == :picture { Window.scroll_into_view("coach") }
 }
 
 view Tool(label: Str, action: Action, children: view(), ...button) {

@@ -1,4 +1,7 @@
 .victory {
+  z-index: 1;
+  grid-area: var(--victory-area);
+  align-self: start;
   display: flex;
   flex-wrap: wrap;
   gap: 0.4rem;

@@ -1,0 +1,28 @@
+// A word of advice for the challenge, or the hints that have been asked for.
+import ../game
+import ../rules/mat { mat_radius }
+import ../wording
+import ./picture { Cards, Mat }
+
+pub view Coach() {
+  live answer = game.play.challenge.answer
+  live edge = mat_radius + 4.0
+
+  <aside id="coach" class="coach" aria-live="polite">
+    match game.hints {
+      :unused => <p>{wording.tip(game.current)}</p>
+      :counts => <p>"Under each of your cards is how many of its pips show in one answer."</p>
+      :picture => {
+        <svg
+          viewBox="{-@edge} {-@edge} {2.0 * @edge} {2.0 * @edge}"
+          role="img"
+          aria-label="One answer"
+        >
+          <Mat/>
+          <Cards layout={@answer} name="answer"/>
+        </svg>
+        <p>{wording.stacking(@answer)} " Select a card to see its place on the mat."</p>
+      }
+    }
+  </aside>
+}
