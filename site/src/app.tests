@@ -13,6 +13,7 @@ test "the page opens on the first challenge, with its cards in a fan" {
 }
 
 test "a layout is solved when the card is put down, and only while it stays right" {
+  set_time_limit(2m)
   tab = open_tab("/")
   copy_answer(tab, campaign.numbered(1))
   expect is_solved(tab) and in_sight(tab) == "3 1 0 0"

@@ -1,9 +1,11 @@
 // The page's state. Every change to the cards goes through `act`.
 import router
+import storage
 import widgets/toasts
 import ./play/commands { Action }
 import ./play/hints { Hints }
 import ./play/play { Play }
+import ./play/progress { Progress }
 import ./play/puzzle { Puzzle, seed_count }
 import ./rules/campaign { Number }
 import ./rules/dealer { Style }
@@ -13,15 +15,31 @@ pub var current = Puzzle.numbered(1)
 pub var play = Play(campaign.numbered(1))
 pub var hints = Hints.unused
 
+live saved = storage.slot("only-these-pips", Progress {})
+pub live progress = @saved.value
+
 pub live layout = @play.shown()
 pub live survey = judge.survey(@layout)
 pub live is_solved = @play.is_solved()
 
-pub fn act(change: fn(edit Play)) { change(edit @play) }
+pub fn act(change: fn(edit Play)) {
+  before = copy @play.layout
+  change(edit @play)
+  if @play.layout != before { save() }
+}
 
 pub fn run(action: Action) { act(it => commands.apply(edit it, action)) }
 
-pub fn take_hint() { @hints = @hints.next() }
+pub fn take_hint() {
+  @hints = @hints.next()
+  save()
+}
+
+fn save() {
+  (puzzle, table, used) = (@current, @play.layout, @hints)
+  is_won = @play.is_solved()
+  @saved.change(it => it.record(puzzle, table, used, is_won))
+}
 
 // The address says which challenge is open, so Back works, and a link can be sent to a friend.
 pub fn go_to(puzzle: Puzzle) { router.push("?challenge={puzzle.id()}") }
@@ -47,13 +65,14 @@ task follow_address {
     toasts.show("There's no such challenge, so here's another.", kind: :warning)
   }
 
-  router.replace("?challenge=1")
+  router.replace("?challenge={@progress.where_to_resume().id()}")
 }
 
 fn open(puzzle: Puzzle) -> Bool {
-  @play = Play(puzzle.challenge() else return false)
+  challenge = puzzle.challenge() else return false
+  @play = Play(challenge, resumed: @progress.layout(puzzle, challenge.start))
   @current = puzzle
-  @hints = :unused
+  @hints = @progress.hints(puzzle)
   true
 }
 

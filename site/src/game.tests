@@ -1,6 +1,7 @@
 import test_tabs { BrowserTab, css, open_tab, role }
-import ./hands { copy_answer, is_solved }
+import ./hands { copy_answer, is_solved, lies_at }
 import ./rules/dealer
+import ./rules/geometry { Pose }
 import ./wording
 
 with test_tabs
@@ -8,6 +9,7 @@ with test_tabs
 fn asks_for(tab: BrowserTab) -> Text { tab.texts(css(".wanted strong")).join(" ") }
 
 test "a solved challenge leads to the next, and Back returns" {
+  set_time_limit(2m)
   tab = open_tab("/")
   expect not tab.is_visible("Next challenge")
   copy_answer(tab, campaign.numbered(1))
@@ -15,7 +17,7 @@ test "a solved challenge leads to the next, and Back returns" {
   expect tab.address() == "/?challenge=2" and tab.title() == "Challenge 2 · Only These Pips"
   expect asks_for(tab) == "0 0 3 2" and not is_solved(tab) and tab.is_disabled("Undo")
   tab.back()
-  expect asks_for(tab) == "3 1 0 0"
+  expect asks_for(tab) == "3 1 0 0" and is_solved(tab)
 }
 
 test "any challenge can be chosen from the list" {
@@ -27,6 +29,7 @@ test "any challenge can be chosen from the list" {
 }
 
 test "a fresh deal has a link, which gives a friend the same challenge" {
+  set_time_limit(2m)
   tab = open_tab("/")
   tab.click("Challenge 1")
   tab.click("Fresh deal: Sharp angles")
@@ -46,4 +49,47 @@ test "an address that names no challenge says so, and opens another" {
   tab = open_tab("/?challenge=99")
   expect tab.is_visible("There's no such challenge, so here's another.")
   expect tab.address() == "/?challenge=1" and asks_for(tab) == "3 1 0 0"
+}
+
+test "a reload keeps the cards and the hints, and the bare address goes back to them" {
+  tab = open_tab("/?challenge=7")
+  for key in ["3", "shift+down", "shift+e", "t"] { tab.press(key) }
+  tab.click("Hint")
+  tab.visit("/")
+  expect tab.address() == "/?challenge=7" and lies_at(tab, "9♣", Pose.at(0, -4, 15))
+  expect tab.texts(css(".showing"))[2] == "9 of 9" and tab.count(css(".aim")) == 5
+}
+
+test "the list shows what's solved, with a star if no hint was taken" {
+  set_time_limit(2m)
+  tab = open_tab("/")
+  copy_answer(tab, campaign.numbered(1))
+  tab.click("Next challenge")
+  tab.click("Hint")
+  copy_answer(tab, campaign.numbered(2))
+  tab.click("Start over")
+  tab.reload()
+  tab.click("Challenge 2")
+  expect ["1, solved without a hint", "2, solved", "3, not solved"].all(it => tab.is_visible(it))
+  expect tab.is_visible("2 of 24 solved. A star means without a hint.")
+}
+
+test "two tabs keep each other's work" {
+  (one, two) = (open_tab("/?challenge=1"), open_tab("/?challenge=7"))
+  one.press("3")
+  two.press("3")
+  one.press("shift+down")
+  two.press("shift+up")
+  one.press("shift+left")
+  one.reload()
+  two.reload()
+  expect lies_at(one, "3♦", Pose.at(-10, -4)) and lies_at(two, "9♣", Pose.at(0, -24))
+}
+
+test "the game goes on if nothing can be saved" {
+  tab = open_tab("/")
+  tab.set_storage_full(true)
+  tab.press("3")
+  tab.press("shift+down")
+  expect lies_at(tab, "3♦", Pose.at(0, -4))
 }

@@ -1,4 +1,5 @@
 // The help that a player can ask for, a step at a time. It all comes from the challenge's answer.
+import json { Json }
 import ../rules/cards { Card }
 import ../rules/challenge { Challenge }
 import ../rules/geometry { Pose }
@@ -6,6 +7,7 @@ import ../rules/judge { sights }
 
 // `counts` says how many pips each card shows, and `picture` shows where each one lies.
 pub type Hints = unused | counts | picture
+pub Hints is Json
 
 pub fn Hints.next(self) -> Hints {
   if self == :unused { :counts } else { :picture }

@@ -21,7 +21,9 @@ pub type Play {
   stepping_card: Int? = none,
 }
 
-pub fn Play.new(take challenge: Challenge) -> Play { Play { layout: challenge.start, challenge } }
+pub fn Play.new(take challenge: Challenge, take resumed: Layout? = none) -> Play {
+  Play { layout: resumed else challenge.start, challenge }
+}
 
 // What's on the table at this moment.
 pub fn Play.shown(self) -> Layout {

@@ -43,6 +43,20 @@ pub fn Layout.new(take cards: List<Card>, take poses: List<Pose>, allows_tucks: 
   Layout { cards, poses, stacking: Stacking(), allows_tucks }
 }
 
+// The same cards under the same rules, lying another way. It's none if they couldn't lie like that.
+pub fn Layout.rearranged(self, take poses: List<Pose>, take stacking: Stacking) -> Layout? {
+  claim if result is some(other) {
+    other.cards == @cards and other.allows_tucks == @allows_tucks
+  }
+
+  if poses.size != @size() { return none }
+  for card in 0..poses.size {
+    if find_knot(stacking, poses, @allows_tucks, card) is not none { return none }
+  }
+
+  Layout { ..self, poses, stacking }
+}
+
 pub fn Layout.size(self) -> Size { @cards.size }
 pub fn Layout.positions(self) -> List<Int> { List.filled_by(@size(), card => card) }
 pub fn Layout.is_over(self, upper: Int, lower: Int) -> Bool { @stacking.is_over(upper, lower) }
@@ -143,7 +157,7 @@ fn untie(edit stacking: Stacking, poses: [Pose], card: Int, way: Way) {
     if has_passed(old stacking, card, way, other) { has_passed(stacking, card, way, other) }
   }
 
-  while find_knot(stacking, poses, card) is some((below, above)) {
+  while find_knot(stacking, poses, true, card) is some((below, above)) {
     invariant restacks_only(card, old stacking, stacking)
     invariant every other: Int {
       if has_passed(old stacking, card, way, other) { has_passed(stacking, card, way, other) }
@@ -154,15 +168,17 @@ fn untie(edit stacking: Stacking, poses: [Pose], card: Int, way: Way) {
 }
 
 // Finds two cards that make a knot with this one: the one that's below it, and the one above.
-fn find_knot(stacking: Stacking, poses: [Pose], card: Int) -> (Int, Int)? {
+fn find_knot(stacking: Stacking, poses: [Pose], allows_tucks: Bool, card: Int) -> (Int, Int)? {
   require 0 <= card < poses.size
   claim if result is none {
-    every b in 0..poses.size, c in 0..poses.size { not is_knot(poses, stacking, true, card, b, c) }
+    every b in 0..poses.size, c in 0..poses.size {
+      not is_knot(poses, stacking, allows_tucks, card, b, c)
+    }
   }
 
   for below in 0..poses.size {
     for above in 0..poses.size {
-      if is_knot(poses, stacking, true, card, below, above) { return (below, above) }
+      if is_knot(poses, stacking, allows_tucks, card, below, above) { return (below, above) }
     }
   }
 

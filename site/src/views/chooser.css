@@ -45,12 +45,26 @@ h3 small {
   font: 700 1.4rem / 1 var(--font-heading);
 }
 
+.tile.helped {
+  background: #1f7a59;
+  color: white;
+}
+
+.tile.unaided {
+  background: var(--gold);
+}
+
+.unaided :global(svg) {
+  fill: currentColor;
+}
+
 .tile[aria-current] {
   box-shadow: 0 0 0 2px #1d1510, 0 0 0 4px var(--gold);
 }
 
 .fresh {
   border: 1px dashed var(--gold);
+  padding: 0 0.4rem;
   color: var(--gold);
   font-size: 0.72rem;
   line-height: 1.1;

@@ -2,14 +2,19 @@
 import icons { Icon }
 import widgets/dialog
 import ../game
-import ../rules/campaign { Number }
+import ../rules/campaign { Number, last_number }
 import ../rules/dealer { Style }
 import ../wording
 
 pub view Chooser(on.close) {
   <dialog.Dialog class="chooser" aria-label="Challenges" on.close={on.close()}>
     <header>
-      <h2>"Challenges"</h2>
+      <hgroup>
+        <h2>"Challenges"</h2>
+        <p>
+          "{game.progress.solved_count()} of {last_number} solved. A star means without a hint."
+        </p>
+      </hgroup>
       <button class="ghost icon" aria-label="Close" on.click={on.close()}>
         <Icon name={icons.x}/>
       </button>
@@ -42,9 +47,11 @@ view Chapter(style: Style, on.choose) {
 
 view Tile(number: Number, on.choose) {
   live is_current = game.current == :numbered(number)
+  live medal = game.progress.medal(:numbered(number))
 
   <button
-    class="plain tile"
+    class="plain tile {@medal.name}"
+    aria-label="{number}, {@medal.label}"
     aria-current={if @is_current { "true" }}
     autofocus={@is_current}
     on.click={
@@ -53,5 +60,8 @@ view Tile(number: Number, on.choose) {
     }
   >
     "{number}"
+    if @medal != :unsolved {
+      <Icon name={if @medal == :unaided { icons.star } else { icons.check }}/>
+    }
   </button>
 }

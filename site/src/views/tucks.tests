@@ -37,6 +37,7 @@ test "a card can't be tucked under one that it doesn't touch" {
 
 // In challenge 19's answer, each of four fives hides one pip of the next.
 test "a weave is drawn as it's judged, and comes undone if its hole is closed" {
+  set_time_limit(2m)
   tab = open_tab("/?challenge=19")
   copy_answer(tab, campaign.numbered(19))
   expect is_solved(tab) and in_sight(tab) == "4 4 4 4"

@@ -1,0 +1,45 @@
+import ../rules/campaign
+
+fn answer(number: campaign.Number) -> Layout { campaign.numbered(number).answer }
+
+test "a layout reads back as it was left, tucks and all" {
+  number = each(1..=last_number)
+  var progress = Progress {}
+  progress.record(:numbered(number), answer(number), :unused, true)
+  read_back = json.decode<Progress>(json.encode(progress))
+  blank = Layout(answer(number).cards, List.filled(answer(number).size(), Pose {}), number > 12)
+  expect read_back.layout(:numbered(number), blank) == answer(number)
+}
+
+test "a saved layout is refused if nobody could have made it" {
+  var progress = Progress {}
+  progress.record(:numbered(1), answer(1), :unused, false)
+  edit cards = (progress.attempts.get("1") else panic("nothing was recorded")).cards
+  match each("lost", "far", "itself", "loop") {
+    "lost" => cards.truncate(4)
+    "far" => cards[0].x = 1e300
+    "itself" => cards[0].under.push(0)
+    else => cards[4].under.push(0)
+  }
+
+  expect progress.layout(:numbered(1), answer(1)) is none
+}
+
+test "a medal is never taken away" {
+  var progress = Progress {}
+  progress.record(:numbered(1), answer(1), :unused, true)
+  progress.record(:numbered(1), answer(1), :picture, false)
+  progress.record(:numbered(1), answer(1), :picture, true)
+  progress.record(:numbered(2), answer(2), :counts, true)
+  expect progress.medal(:numbered(1)) == :unaided and progress.medal(:numbered(2)) == :helped
+  expect progress.solved_count() == 2 and progress.where_to_resume() == :numbered(3)
+}
+
+test "only the latest fresh deal is kept" {
+  var progress = Progress {}
+  progress.record(:numbered(1), answer(1), :unused, true)
+  progress.record(:dealt(:sharp, 5), answer(1), :unused, true)
+  progress.record(:dealt(:woven, 6), answer(1), :unused, false)
+  expect progress.attempts.keys() == ["1", "woven-6"]
+  expect progress.solved_count() == 1 and progress.where_to_resume() == :dealt(:woven, 6)
+}
