@@ -1,4 +1,4 @@
-import test_tabs { css, open_tab }
+import test_tabs { css, open_tab, role }
 import ./hands { copy_answer, drag, hold, in_sight, is_solved, lies_at, status }
 import ./rules/campaign
 import ./rules/geometry { Point, Pose }
@@ -17,6 +17,7 @@ test "a layout is solved when the card is put down, and only while it stays righ
   tab = open_tab("/")
   copy_answer(tab, campaign.numbered(1))
   expect is_solved(tab) and in_sight(tab) == "3 1 0 0"
+  expect tab.count(css(".ripple")) == 4
 
   hold(tab, Point { x: -40 }, Point { x: -45 })
   expect status(tab) == "That's it. Let go!"
@@ -72,4 +73,14 @@ test "Escape puts back a card that's being dragged" {
   tab.press("escape")
   tab.pointer_up()
   expect lies_at(tab, "3♦", Pose.at(0, -14)) and tab.is_disabled("Undo")
+}
+
+test "the help lists the keys, which leave the cards alone while it's open" {
+  tab = open_tab("/")
+  tab.press("3")
+  tab.click("How to play")
+  expect tab.has_text(role(:dialog), "Spin right")
+  tab.press("shift+down")
+  tab.press("escape")
+  expect not tab.is_visible(role(:dialog)) and lies_at(tab, "3♦", Pose.at(0, -14))
 }

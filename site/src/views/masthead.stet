@@ -1,11 +1,13 @@
-// The game's name, and the way to the other challenges.
+// The game's name, and the way to its rules and its other challenges.
 import icons { Icon }
 import ../game
 import ../wording
 import ./chooser { Chooser }
+import ./help { Help }
 
 pub view Masthead() {
   var is_choosing = false
+  var shows_help = false
 
   <header class="masthead">
     <h1>"Only These Pips"</h1>
@@ -14,6 +16,15 @@ pub view Masthead() {
       <span>{game.current.title()}</span>
       <small aria-hidden="true">{wording.chapter_title(game.current.style())}</small>
     </button>
+    <button
+      class="icon"
+      aria-label="How to play"
+      aria-haspopup="dialog"
+      on.click={@shows_help = true}
+    >
+      <Icon name={icons.circle_question_mark}/>
+    </button>
   </header>
+  if @shows_help { <Help on.close={@shows_help = false}/> }
   if @is_choosing { <Chooser on.close={@is_choosing = false}/> }
 }

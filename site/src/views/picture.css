@@ -32,3 +32,15 @@
 .shadow {
   fill: rgb(20 14 4 / 0.055);
 }
+
+.lettering path {
+  fill: none;
+}
+
+.lettering text {
+  fill: rgb(255 236 190 / 0.55);
+  font: 4.6px var(--font-heading);
+  letter-spacing: 0.7px;
+  text-anchor: middle;
+  text-transform: uppercase;
+}

@@ -16,6 +16,18 @@ pub view Mat() {
   </g>
 }
 
+// Words that are printed round the felt, as on a casino's table.
+pub view Lettering(top: Str, bottom: Str) {
+  live radius = mat_radius - 16.0
+
+  <g class="lettering">
+    <path id="top-arc" d="M {-@radius} 0 a 1 1 0 0 1 {2.0 * @radius} 0"/>
+    <path id="bottom-arc" d="M {-@radius - 3.0} 0 a 1 1 0 0 0 {2.0 * @radius + 6.0} 0"/>
+    <text><textPath href="#top-arc" startOffset="50%">{top}</textPath></text>
+    <text><textPath href="#bottom-arc" startOffset="50%">{bottom}</textPath></text>
+  </g>
+}
+
 // `name` keeps the ids of one picture apart from those of another.
 pub view Cards(layout: Layout, name: Literal) {
   <defs>

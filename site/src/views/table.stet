@@ -3,8 +3,9 @@
 import ../game
 import ../play/hints { pose_in_answer }
 import ../rules/geometry { Point }
+import ./cheer { Cheer }
 import ./marks { Faults, Target }
-import ./picture { Cards, Mat }
+import ./picture { Cards, Lettering, Mat }
 import ./selection { Selection }
 
 // The picture leaves room round the mat for the knobs.
@@ -26,8 +27,13 @@ pub view Table() {
     on.wheel={spin_by_wheel(event)}
   >
     <Mat/>
+    <Lettering
+      top="Every pip wholly seen or wholly hidden"
+      bottom="Drag to slide · Turn a knob to spin"
+    />
     <Cards layout={game.layout} name="table"/>
     <Faults layout={game.layout} survey={game.survey}/>
+    if game.is_solved { <Cheer layout={game.layout} survey={game.survey}/> }
     if game.play.selected is some(card) {
       if game.hints == :picture {
         face = game.layout.cards[card]
