@@ -26,7 +26,9 @@ html {
 .game {
   --tally-columns: 4;
   --tally-size: 1.7rem;
-  --slot-width: 2.7rem;
+  --slot-width: min(2.7rem, 12vw);
+  --slots-per-row: 6;
+  --verdict-height: 1.4rem;
   --victory-area: victory;
 
   display: grid;
@@ -56,13 +58,14 @@ html {
   container-type: size;
   display: grid;
   place-items: center;
-  height: clamp(19rem, 100dvh - 24rem, min(100vw, 37.5rem));
+  height: clamp(19rem, 100dvh - 21rem, min(100vw, 37.5rem));
   margin-inline: -0.75rem;
 }
 
 .request {
   margin: 0;
-  font: 1rem / 1.25 var(--font-heading);
+  font: 0.9rem / 1.25 var(--font-heading);
+  text-wrap: balance;
 }
 
 .tools h2 {
@@ -72,10 +75,13 @@ html {
 /* With more room, the mat fills the middle of the window, and has a panel on each side. */
 @media (min-width: 46rem) and (orientation: landscape) {
   .game {
+    --verdict-height: 2.2rem;
     --victory-area: coach;
     --tally-columns: 2;
     --tally-size: clamp(1.7rem, 5.5vh, 2.8rem);
     --slot-width: clamp(2.7rem, min(5vw, 9vh), 4.4rem);
+    --slots-per-row: 3;
+    --top-room: max(0.5rem, 50dvh - 22rem);
     --panel-width: clamp(13.5rem, 20vw, 18rem);
     --panel-gap: clamp(0.45rem, 1.8vh, 1rem);
 
@@ -85,14 +91,14 @@ html {
       "coach stage tools" 1fr
       / var(--panel-width) minmax(0, 105dvh) var(--panel-width);
     gap: var(--panel-gap) 1rem;
-    padding: clamp(0.5rem, 3vh, 2rem) 1.5rem;
+    padding: var(--top-room) 1.5rem 0.5rem;
   }
 
   .stage {
     position: sticky;
     top: 0;
     height: 100dvh;
-    margin: calc(-1 * clamp(0.5rem, 3vh, 2rem)) -0.5rem;
+    margin: calc(-1 * var(--top-room)) -0.5rem -0.5rem;
   }
 
   .brief { text-align: start }
@@ -110,11 +116,12 @@ html {
 
 dialog > header {
   display: flex;
-  align-items: center;
+  flex-wrap: nowrap;
+  align-items: start;
   justify-content: space-between;
 }
 
 dialog h2 {
   color: var(--gold);
-  font-size: 1.6rem;
+  font: 700 1.6rem var(--font-heading);
 }

@@ -27,7 +27,7 @@ test "a layout is solved when the card is put down, and only while it stays righ
   drag(tab, Point { x: -45 }, Point { x: -56 })
   expect in_sight(tab) == "3 1 0 0" and status(tab) == "3 pips are partly covered."
   drag(tab, Point { x: -45 }, Point { x: -58 })
-  expect in_sight(tab) == "6 1 0 0" and status(tab) == "No pip is cut. Now get the counts right."
+  expect in_sight(tab) == "6 1 0 0" and status(tab) == "Every pip is whole. Now match the counts."
 }
 
 test "the buttons restack and spin the selected card, and take that back" {
@@ -83,4 +83,20 @@ test "the help lists the keys, which leave the cards alone while it's open" {
   tab.press("shift+down")
   tab.press("escape")
   expect not tab.is_visible(role(:dialog)) and lies_at(tab, "3♦", Pose.at(0, -14))
+}
+
+test "the page fits a phone and a laptop, with the whole mat in view" {
+  (width, height) = each((320, 640), (390, 740), (844, 390), (820, 1100), (1366, 700))
+  tab = open_tab("/?challenge=17")
+  tab.resize(width, height)
+  expect not tab.overflows_horizontally(css("html"))
+  table = tab.bounding_box(css(".table"))
+  expect table.width >= 280.0 and table.height.is_near(table.width, 1.0)
+  expect table.y >= 0.0 and table.y + table.height <= F64(height) + 1.0
+}
+
+test "nothing that can be clicked or typed breaks the page" {
+  set_time_limit(2m)
+  tab = open_tab("/?challenge={each(1, 19)}")
+  tab.run_random_steps(80)
 }

@@ -61,4 +61,4 @@ pub fn copy_answer(tab: BrowserTab, challenge: Challenge) {
   }
 }
 
-pub fn is_solved(tab: BrowserTab) -> Bool { status(tab).starts_with("Only those pips!") }
+pub fn is_solved(tab: BrowserTab) -> Bool { status(tab) == "Solved!" }

@@ -5,7 +5,7 @@
 
 h3 {
   margin: 0 0 0.5rem;
-  font-size: 1.15rem;
+  font: 700 1.2rem var(--font-heading);
 }
 
 h3 small {
@@ -52,6 +52,10 @@ h3 small {
 
 .tile.unaided {
   background: var(--gold);
+}
+
+.tile :global(svg) {
+  font-size: 0.7em;
 }
 
 .unaided :global(svg) {

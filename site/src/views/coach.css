@@ -14,7 +14,7 @@
 
 .coach svg {
   display: block;
-  width: clamp(8rem, 100dvh - 39rem, 100%);
+  width: clamp(8rem, 100dvh - 35rem, 100%);
   max-width: 14rem;
   margin: 0 auto 0.4rem;
 }

@@ -11,7 +11,7 @@ pub view Coach() {
   <aside id="coach" class="coach" aria-live="polite">
     match game.hints {
       :unused => <p>{wording.tip(game.current)}</p>
-      :counts => <p>"Under each of your cards is how many of its pips show in one answer."</p>
+      :counts => <p>"Each of your cards now says how many of its pips show in one answer."</p>
       :picture => {
         <svg
           viewBox="{-@edge} {-@edge} {2.0 * @edge} {2.0 * @edge}"

@@ -3,10 +3,14 @@
   flex-wrap: wrap;
   justify-content: center;
   gap: 0.5rem 0.6rem;
+  max-width: calc(var(--slots-per-row) * (var(--slot-width) + 0.6rem));
+  margin-inline: auto;
 }
 
 .slot {
+  position: relative;
   display: grid;
+  grid-template-columns: minmax(0, 1fr);
   gap: 0.2rem;
   width: var(--slot-width);
   text-align: center;
@@ -44,18 +48,21 @@
 
 .showing {
   color: var(--muted-foreground);
+  font-size: 0.78rem;
   font-variant-numeric: tabular-nums;
 }
 
 .faulty .showing {
   color: var(--fault-text);
+  font-weight: 700;
 }
 
-.faulty .showing::before {
-  content: "○ " / "Needs moving. ";
-}
-
+/* This lies on the card, so that taking a hint doesn't move the buttons below. */
 .aim {
+  position: absolute;
+  inset: auto 0 1.35rem;
+  pointer-events: none;
+  font-size: 0.72rem;
   border-radius: 1em;
   background: var(--hint);
   color: #06242e;

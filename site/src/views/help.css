@@ -4,9 +4,13 @@
 }
 
 .help p,
-.help ul,
+.help ul {
+  margin-block: 0.5rem;
+}
+
 .help h3 {
-  margin: 0;
+  margin-block: 1.2rem 0;
+  font: 700 1.2rem var(--font-heading);
 }
 
 .help strong {

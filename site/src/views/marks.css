@@ -1,6 +1,12 @@
 .partial {
-  fill: rgb(139 63 240 / 0.13);
+  fill: none;
   stroke: var(--fault);
+  stroke-width: 0.25;
+  pointer-events: none;
+}
+
+.partial circle {
+  fill: rgb(139 63 240 / 0.09);
   stroke-width: 0.7;
 }
 

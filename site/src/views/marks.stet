@@ -20,7 +20,11 @@ pub view Faults(layout: Layout, survey: Survey) {
       </g>
     }
     for at, pip in found.card.pips() if found.sights[at] == :partial key at {
-      <circle class="partial" r={pip_radius + 0.3} transform={placement(pose.carrying(pip))}/>
+      // The outline shows which pip is meant, when only a sliver of it peeps out.
+      <g class="partial" transform={placement(pose.carrying(pip))}>
+        <circle r={pip_radius + 0.5}/>
+        <Pip suit={found.card.suit} pose={Pose {}}/>
+      </g>
     }
   }
 }

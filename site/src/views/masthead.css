@@ -8,6 +8,7 @@
 
 h1 {
   flex: 1;
+  margin: 0;
   color: var(--gold);
   font-size: 1.15rem;
 }

@@ -37,7 +37,7 @@ pub view HistoryTools() {
     <Tool label="Start over" action={:start_over} disabled={@is_untouched}>
       <Icon name={icons.refresh_ccw}/>
     </Tool>
-    <button disabled={game.hints == :picture} on.click={ask_for_hint(event)}>
+    <button disabled={game.hints == :picture or game.is_solved} on.click={ask_for_hint(event)}>
       <Icon name={icons.lightbulb}/>
       if game.hints == :unused { "Hint" } else { "Answer" }
     </button>

@@ -1,5 +1,8 @@
+/* Its height is fixed, or the mat would shift under a finger whenever the words wrapped. */
 .verdict {
-  min-height: 1.5em;
+  height: var(--verdict-height);
+  font-size: 0.85rem;
+  line-height: 1.3;
   color: var(--muted-foreground);
 }
 
@@ -25,5 +28,5 @@
 
 .solved strong {
   color: var(--gold);
-  font: italic 700 1.7rem / 1.2 var(--font-heading);
+  font: italic 700 calc(var(--verdict-height) * 0.9) / 1 var(--font-heading);
 }

@@ -7,13 +7,13 @@ pub view Verdict() {
 
   <div class="verdict" class.solved={game.is_solved} role="status">
     if game.is_solved {
-      <strong>"Only those pips!"</strong>
+      <strong>"Solved!"</strong>
     } else if @faults is some(faults) {
       <p class="fault">{faults}</p>
     } else if game.survey.visible() == game.play.challenge.goal {
       <p>"That's it. Let go!"</p>
     } else {
-      <p>"No pip is cut. Now get the counts right."</p>
+      <p>"Every pip is whole. Now match the counts."</p>
     }
   </div>
 }

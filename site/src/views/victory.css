@@ -2,6 +2,7 @@
   z-index: 1;
   grid-area: var(--victory-area);
   align-self: start;
+  margin-bottom: 0.4rem;
   display: flex;
   flex-wrap: wrap;
   gap: 0.4rem;
