@@ -41,7 +41,6 @@ html {
   background: radial-gradient(ellipse at 50% 48%, #43301f, #1d1510 75%);
 }
 
-/* A card that's pulled off the mat goes under the panels. */
 .brief,
 .tools {
   z-index: 1;
@@ -70,6 +69,13 @@ html {
 
 .tools h2 {
   display: none;
+}
+
+/* A card that's pulled off the mat goes under the panels, whose words have to stay readable. */
+.game:has(.overhang) :is(.masthead, .brief, .tools, .coach) {
+  border-radius: 0.5rem;
+  background: rgb(33 24 18 / 0.85);
+  box-shadow: 0 0 0.6rem 0.4rem rgb(33 24 18 / 0.85);
 }
 
 /* With more room, the mat fills the middle of the window, and has a panel on each side. */
