@@ -1,4 +1,6 @@
 import ../rules/campaign
+import ../rules/mat { mat_radius }
+import ./progress { Progress }
 
 // The first challenge's fan has the 6♥ at the left and the 4♠, which is card 4, on top at the
 // right.
@@ -82,4 +84,75 @@ test "starting over can be undone" {
   expect play.layout == first().layout
   play.undo()
   expect play.layout == moved
+}
+
+test "every numbered challenge can be solved with the player's own moves" {
+  var play = Play(campaign.numbered(each(1..=campaign.last_number)))
+  answer = copy play.challenge.answer
+  for at, face in answer.cards {
+    card = play.layout.cards.find(face) else panic("the answer has another card")
+    play.select(card)
+    play.restack(:up)
+    play.nudge(play.layout.poses[card].center * -1.0)
+    play.spin(answer.poses[at].degrees - play.layout.poses[card].degrees)
+    play.nudge(answer.poses[at].center)
+    if play.is_solved() { return }
+  }
+
+  for other in answer.cards_over(answer.size() - 1) {
+    play.tuck(play.layout.cards.find(answer.cards[other]) else panic("the answer has another card"))
+  }
+
+  expect play.is_solved()
+}
+
+type Slot = Int where 0 <= it < 6
+
+// There are two pointers, which are told apart by a Bool.
+type Input =
+  | press(Bool, i8, i8)
+  | drag(Bool, i16, i16)
+  | release(Bool)
+  | cancel
+  | select(Slot)
+  | nudge(i8, i8)
+  | spin(i16)
+  | restack(Way)
+  | tuck(Slot)
+  | undo
+  | redo
+
+fn give(edit play: Play, input: Input) {
+  match input {
+    :press(pointer, x, y) => play.press(Int(pointer), Point { x: F64(x), y: F64(y) })
+    :drag(pointer, x, y) => play.drag(Int(pointer), Point { x: F64(x), y: F64(y) })
+    :release(pointer) => play.release(Int(pointer))
+    :cancel => play.cancel()
+    :select(card) => play.select(card)
+    :nudge(x, y) => play.nudge(Point { x: F64(x), y: F64(y) })
+    :spin(degrees) => play.spin(F64(degrees))
+    :restack(way) => play.restack(way)
+    :tuck(other) => play.tuck(other)
+    :undo => play.undo()
+    :redo => play.redo()
+  }
+}
+
+test "whatever is done, no card is lost, the table can be saved, and all of it can be undone" (
+  inputs: List<Input>,
+) {
+  var play = Play(campaign.numbered(19))
+  for input in inputs {
+    give(edit play, input)
+    expect play.shown().cards == play.challenge.start.cards
+    expect play.shown().poses.all(pose => pose.center.length() < mat_radius + 0.01)
+  }
+
+  var saved = Progress {}
+  saved.record(:numbered(19), play.layout, :unused, false)
+  expect saved.layout(:numbered(19), play.challenge.start)?.stacking == play.layout.stacking
+
+  play.cancel()
+  while play.can_undo() { play.undo() }
+  expect play.layout == play.challenge.start
 }
