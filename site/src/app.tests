@@ -17,7 +17,7 @@ test "a layout is solved when the card is put down, and only while it stays righ
   tab = open_tab("/")
   copy_answer(tab, campaign.numbered(1))
   expect is_solved(tab) and in_sight(tab) == "3 1 0 0"
-  expect tab.count(css(".ripple")) == 4
+  expect tab.count(css(".ripple")) == 4 and tab.count(css(".knob")) == 0
 
   hold(tab, Point { x: -40 }, Point { x: -45 })
   expect status(tab) == "That's it. Let go!"

@@ -1,6 +1,7 @@
 import test_tabs { css, open_blank_tab, open_tab }
 import ../hands { drag, hold, in_sight, lies_at, mat, pose_of, status }
 import ../rules/geometry { Pose }
+import ../rules/pip_shapes { outline }
 
 with test_tabs
 
@@ -13,6 +14,7 @@ test "partly covered pips are ringed, and aren't counted" {
   tab = open_tab("/")
   expect in_sight(tab) == "1 0 0 4"
   expect tab.texts(css(".advice")) == ["show 2", "show 1", "right", "hide 4"]
+  expect tab.count(css(".met")) == 1 and tab.count(css(".met.diamonds")) == 1
   expect status(tab) == "3 pips are partly covered."
 
   // These are the 6♥'s middle left pip, and the top pips of the 3♦ and the 2♠.
@@ -62,4 +64,36 @@ test "two fingers twist a card, and an interrupted touch puts it back" {
   expect lies_at(tab, "4♠", four.shifted(Point { x: -10 }).spun(90))
   tab.cancel_touch()
   expect lies_at(tab, "4♠", four)
+}
+
+test "a pip is drawn with the outline that it's judged by" {
+  tab = open_tab("/")
+  drawn = tab.attribute(css("[data-card='A♣'] .pip"), "points") else panic("the ace has no pip")
+  corners = outline(:clubs).corners.map(it => "{it.x.to_fixed(2)},{it.y.to_fixed(2)}")
+  expect drawn == corners.join(" ")
+}
+
+test "the selected card shows a ghost of each covered pip, and a third knob if it's buried" {
+  tab = open_tab("/")
+  tab.click("6 of hearts")
+  expect tab.count(css(".buried-pip")) == 5 and tab.count(css(".knob")) == 3
+  tab.click("To top")
+  expect tab.count(css(".buried-pip")) == 0 and tab.count(css(".knob")) == 2
+}
+
+test "a right click takes no card" {
+  tab = open_tab("/")
+  tab.right_click(css("[data-card='4♠']"))
+  expect tab.count(css(".knob")) == 0
+  tab.click(css("[data-card='4♠']"))
+  expect tab.count(css(".knob")) == 2
+}
+
+test "leaving the window puts back a card that's being dragged" {
+  tab = open_tab("/")
+  hold(tab, on_the_three, on_the_three + Point { y: 30 })
+  expect lies_at(tab, "3♦", Pose.at(0, 16))
+  tab.hide()
+  tab.show()
+  expect lies_at(tab, "3♦", three)
 }
