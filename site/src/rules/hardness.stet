@@ -1,6 +1,6 @@
 // What any answer to a goal has to do, going by the hand alone.
 import ./cards { Card, Suit }
-import ./judge { Counts, is_on_top, solves, survey }
+import ./judge { Counts, solves, survey }
 import ./layout { Layout }
 
 // How many suits can't be made up from whole cards. Each takes a card with an edge between its
@@ -32,13 +32,13 @@ pub proof fn no_plain_stack_will_do(layout: Layout, goal: Counts) {
 
   claim not solves(layout, goal)
 
+  // The top card alone already shows more of its suit than the goal allows.
   top = top_of_first(layout, layout.size())
   found = survey(layout).findings[top]
-  prove is_on_top(layout, top)
   prove found.visible(found.card.suit) == found.card.rank
-  prove survey(layout).findings.sum(each => each.visible(found.card.suit)) >= found.card.rank
 }
 
+// Without a loop, one of the first `count` cards is over all the others.
 spec fn top_of_first(layout: Layout, count: Int) -> Int {
   require 1 <= count <= layout.size()
   require every a in 0..layout.size(), b in 0..layout.size(), c in 0..layout.size() {

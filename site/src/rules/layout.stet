@@ -158,11 +158,6 @@ fn untie(edit stacking: Stacking, poses: [Pose], card: Int, way: Way) {
   }
 
   while find_knot(stacking, poses, true, card) is some((below, above)) {
-    invariant restacks_only(card, old stacking, stacking)
-    invariant every other: Int {
-      if has_passed(old stacking, card, way, other) { has_passed(stacking, card, way, other) }
-    }
-
     pass(edit stacking, card, way, if way == :up { above } else { below })
   }
 }

@@ -4,6 +4,8 @@ import widgets/dialog
 import widgets/shortcuts
 import ../play/commands { card_keys, history_keys }
 
+const listed_keys = card_keys + history_keys
+
 pub view Help(on.close) {
   <dialog.Dialog class="help" aria-label="How to play" on.close={on.close()}>
     <header>
@@ -43,6 +45,6 @@ pub view Help(on.close) {
     </ul>
     <h3>"Keys"</h3>
     <p>"The keys 1 to 6 select a card. Hold Shift to slide or spin it further."</p>
-    <shortcuts.Sheet class="keys" commands={card_keys + history_keys}/>
+    <shortcuts.Sheet class="keys" commands={listed_keys}/>
   </dialog.Dialog>
 }
