@@ -12,6 +12,8 @@ pub type Challenge {
   pub readonly answer: Layout,
 }
   claim 5 <= @start.size() <= 6
+  // No card comes twice, so a hint can tell which is meant.
+  claim every card in @answer.cards { @answer.cards.count(other => other == card) == 1 }
   claim solves(@answer, @goal) and has_slack(@answer)
   // The answer uses the player's cards and the player's moves, and leaves something to do.
   claim is_permutation(@start.cards, @answer.cards)
@@ -20,6 +22,8 @@ pub type Challenge {
 
 // Asks for whatever this layout shows. Returns none if that wouldn't be a fair challenge.
 pub fn Challenge.from_answer(take answer: Layout) -> Challenge? {
+  claim if result is some(challenge) { identical(challenge.answer, answer) }
+
   if not (5 <= answer.size() <= 6) { return none }
   if answer.cards.any(card => answer.cards.count(other => other == card) > 1) { return none }
   goal = survey(answer).visible()
@@ -42,5 +46,7 @@ fn fanned(card: Int, hand_size: Int) -> Pose {
 
 // Where one of the player's cards is in the answer.
 pub fn Challenge.in_answer(self, card: Card) -> Int {
+  claim 0 <= result < @answer.size() and @answer.cards[result] == card
+
   @answer.cards.find(card) else panic("the answer has every card of the hand")
 }

@@ -7,7 +7,22 @@ import ./mat { overhang }
 // Any one card can be out of place by this many millimeters, or all of them by half as many.
 pub const slack = 2.5
 
+// The claims spell out the 2.5 mm that the player is promised, so that `slack` is held to it too.
 pub fn has_slack(layout: Layout) -> Bool {
+  spec is_clear_of_rim = every pose in layout.poses { overhang(pose) <= -2.5 }
+  spec is_clear_of_pips = every card in 0..layout.size() {
+    every at, sight in sights(layout, card, margin: 2.5) {
+      sight != :partial and sight == sights(layout, card, margin: -2.5)[at]
+    }
+  }
+
+  // Each loop is taken from the last of its three cards.
+  spec has_roomy_holes = every a in 0..layout.size(), b in 0..a, c in 0..a {
+    not is_tight_loop(layout, a, b, c)
+  }
+
+  claim result == (is_clear_of_rim and is_clear_of_pips and has_roomy_holes)
+
   layout.positions().all(card => {
     overhang(layout.poses[card]) <= -slack
       and pips_are_steady(layout, card)
@@ -24,6 +39,9 @@ fn pips_are_steady(layout: Layout, card: Int) -> Bool {
 
 // A loop comes undone if the hole in its middle closes.
 fn loops_stay_open(layout: Layout, a: Int) -> Bool {
+  require 0 <= a < layout.size()
+  claim result == every b in 0..a, c in 0..a { not is_tight_loop(layout, a, b, c) }
+
   for b in 0..a {
     for c in 0..a {
       if not layout.stacking.is_loop(a, b, c) { continue }
@@ -33,4 +51,13 @@ fn loops_stay_open(layout: Layout, a: Int) -> Bool {
   }
 
   true
+}
+
+spec fn is_tight_loop(layout: Layout, a: Int, b: Int, c: Int) -> Bool {
+  require [a, b, c].all(card => 0 <= card < layout.size())
+
+  layout.is_over(a, b)
+    and layout.is_over(b, c)
+    and layout.is_over(c, a)
+    and share_ground([a, b, c].map(card => Footprint { pose: layout.poses[card], margin: 2.5 }))
 }
