@@ -18,6 +18,12 @@ pub type Layout {
     not is_knot(@poses, @stacking, @allows_tucks, a, b, c)
   }
 
+spec fn can_lie(poses: [Pose], stacking: Stacking, allows_tucks: Bool) -> Bool {
+  every a in 0..poses.size, b in 0..poses.size, c in 0..poses.size {
+    not is_knot(poses, stacking, allows_tucks, a, b, c)
+  }
+}
+
 // A knot is a loop of three cards that can't be made. A loop needs a tuck, and even then its cards
 // have to go round a hole, because at any one spot some card is on top.
 fn is_knot(poses: [Pose], stacking: Stacking, allows_tucks: Bool, a: Int, b: Int, c: Int) -> Bool {
@@ -34,11 +40,29 @@ fn poses_meet(a: Pose, b: Pose, c: Pose) -> Bool {
   share_ground([Footprint { pose: a }, Footprint { pose: b }, Footprint { pose: c }])
 }
 
+// This says what a knot is without `is_knot`, so that a slip there breaks the proof.
+pub proof fn no_card_passes_through_another(layout: Layout, a: Int, b: Int, c: Int) {
+  require 0 <= a < b < c < layout.size()
+
+  spec is_loop =
+    layout.is_over(a, b) == layout.is_over(b, c) and layout.is_over(b, c) == layout.is_over(c, a)
+
+  claim if is_loop { layout.allows_tucks }
+  claim if is_loop {
+    not share_ground([
+      Footprint { pose: layout.poses[a] },
+      Footprint { pose: layout.poses[b] },
+      Footprint { pose: layout.poses[c] },
+    ])
+  }
+}
+
 // Lays each card on top of those before it.
 pub fn Layout.new(take cards: List<Card>, take poses: List<Pose>, allows_tucks: Bool) -> Layout {
   require poses.size == cards.size
   claim result.cards == cards and identical(result.poses, poses)
   claim result.allows_tucks == allows_tucks
+  claim every a in 0..cards.size, b in 0..cards.size { result.is_over(a, b) == (a > b) }
 
   Layout { cards, poses, stacking: Stacking(), allows_tucks }
 }
@@ -46,8 +70,13 @@ pub fn Layout.new(take cards: List<Card>, take poses: List<Pose>, allows_tucks: 
 // The same cards under the same rules, lying another way. It's none if they couldn't lie like that.
 pub fn Layout.rearranged(self, take poses: List<Pose>, take stacking: Stacking) -> Layout? {
   claim if result is some(other) {
-    other.cards == @cards and other.allows_tucks == @allows_tucks
+    other.cards == @cards
+      and other.allows_tucks == @allows_tucks
+      and identical(other.poses, poses)
+      and identical(other.stacking, stacking)
   }
+
+  claim (result is not none) == (poses.size == @size() and can_lie(poses, stacking, @allows_tucks))
 
   if poses.size != @size() { return none }
   for card in 0..poses.size {
@@ -103,6 +132,10 @@ pub fn Layout.place(edit self, card: Int, pose: Pose) {
   claim moves_only(card, old self, self) and identical(@poses[card], pose)
   claim if not @allows_tucks { identical(@stacking, old @stacking) }
 
+  // It keeps its place in the stack unless it can't, and never rises.
+  claim if can_lie(@poses, old @stacking, @allows_tucks) { identical(@stacking, old @stacking) }
+  claim never_turns_back(card, :down, old @stacking, @stacking)
+
   @poses[card] = pose
   if @allows_tucks { untie(edit @stacking, @poses, card, :down) }
 }
@@ -131,6 +164,13 @@ pub fn Layout.tuck(edit self, card: Int, way: Way, other: Int) {
   claim if @allows_tucks { has_passed(@stacking, card, way, other) }
   claim if not @allows_tucks { identical(self, old self) }
 
+  // It passes no other card unless it has to, and never one that's behind it.
+  claim if @allows_tucks and can_lie(@poses, passed(old @stacking, card, way, other), true) {
+    identical(@stacking, passed(old @stacking, card, way, other))
+  }
+
+  claim never_turns_back(card, way, old @stacking, @stacking)
+
   if not @allows_tucks { return }
   pass(edit @stacking, card, way, other)
   untie(edit @stacking, @poses, card, way)
@@ -138,6 +178,19 @@ pub fn Layout.tuck(edit self, card: Int, way: Way, other: Int) {
 
 pub fn has_passed(stacking: Stacking, card: Int, way: Way, other: Int) -> Bool {
   if way == :up { stacking.is_over(card, other) } else { stacking.is_over(other, card) }
+}
+
+spec fn never_turns_back(card: Int, way: Way, before: Stacking, after: Stacking) -> Bool {
+  every other: Int {
+    if has_passed(before, card, way, other) { has_passed(after, card, way, other) }
+  }
+}
+
+// For the claims, the stacking with just one pair changed.
+fn passed(stacking: Stacking, card: Int, way: Way, other: Int) -> Stacking {
+  var after = stacking
+  pass(edit after, card, way, other)
+  after
 }
 
 fn pass(edit stacking: Stacking, card: Int, way: Way, other: Int) {
@@ -153,18 +206,34 @@ fn untie(edit stacking: Stacking, poses: [Pose], card: Int, way: Way) {
   }
 
   claim restacks_only(card, old stacking, stacking)
-  claim every other: Int {
-    if has_passed(old stacking, card, way, other) { has_passed(stacking, card, way, other) }
-  }
+  claim never_turns_back(card, way, old stacking, stacking)
+  claim if can_lie(poses, old stacking, true) { identical(stacking, old stacking) }
+  claim terminates
 
   while find_knot(stacking, poses, true, card) is some((below, above)) {
-    pass(edit stacking, card, way, if way == :up { above } else { below })
+    decreases range_list(0, poses.size).count(other => not has_passed(stacking, card, way, other))
+
+    spec before = stacking
+    next = if way == :up { above } else { below }
+    pass(edit stacking, card, way, next)
+    proof count_differs_at(
+      range_list(0, poses.size),
+      next,
+      other => not has_passed(before, card, way, other),
+      other => not has_passed(stacking, card, way, other),
+    )
   }
 }
 
 // Finds two cards that make a knot with this one: the one that's below it, and the one above.
 fn find_knot(stacking: Stacking, poses: [Pose], allows_tucks: Bool, card: Int) -> (Int, Int)? {
   require 0 <= card < poses.size
+  claim if result is some((below, above)) {
+    0 <= below < poses.size
+      and 0 <= above < poses.size
+      and is_knot(poses, stacking, allows_tucks, card, below, above)
+  }
+
   claim if result is none {
     every b in 0..poses.size, c in 0..poses.size {
       not is_knot(poses, stacking, allows_tucks, card, b, c)
