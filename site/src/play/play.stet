@@ -3,11 +3,16 @@ import extra/undo
 import ../rules/challenge { Challenge }
 import ../rules/geometry { Point, Pose }
 import ../rules/judge { solves }
-import ../rules/layout { Layout, Way }
+import ../rules/layout { Layout, Way, has_passed, moves_only }
+import ../rules/stacking { Stacking }
 import ./grip { Grip, Hold, held_by_rim, knob_reach, spin_knobs, spun_in_place }
 
 // A card that had to pass others, unasked, because real cards can't go through each other.
 pub data Slip { card: Int, way: Way, past: List<Int> }
+
+// All that a move can change. The history keeps no more than this, so it can't bring back other
+// cards or other rules.
+data Arrangement { poses: List<Pose>, stacking: Stacking }
 
 pub type Play {
   pub readonly challenge: Challenge,
@@ -16,20 +21,40 @@ pub type Play {
   pub readonly selected: Int? = none,
   pub readonly last_slip: Slip? = none,
   grip: Grip? = none,
-  history: undo.History<Layout> = undo.History<Layout>.new(),
+  history: undo.History<Arrangement> = undo.History<Arrangement>.new(),
   // A run of small steps by one card is undone all at once.
   stepping_card: Int? = none,
 }
+  claim is_layout_for(@challenge, @layout)
+  claim every method { identical(@challenge, old @challenge) }
+  claim if @selected is some(card) { 0 <= card < @layout.size() }
+  claim if @grip is some(grip) { @selected == grip.card }
+
+// The layout has the challenge's own cards, and its leave to tuck.
+pub spec fn is_layout_for(challenge: Challenge, layout: Layout) -> Bool {
+  layout.cards == challenge.start.cards and layout.allows_tucks == challenge.start.allows_tucks
+}
 
 pub fn Play.new(take challenge: Challenge, take resumed: Layout? = none) -> Play {
+  proved require if resumed is some(layout) { is_layout_for(challenge, layout) }
+  claim identical(result.challenge, challenge)
+  claim identical(result.layout, resumed else challenge.start)
+
   Play { layout: resumed else challenge.start, challenge }
 }
 
 // What's on the table at this moment.
 pub fn Play.shown(self) -> Layout {
+  claim moves_only_selected(self, result)
+
   var shown = @layout
   if @grip is some(grip) and grip.has_moved { shown.place(grip.card, grip.pose()) }
   shown
+}
+
+spec fn moves_only_selected(before: Play, after: Layout) -> Bool {
+  card = before.selected else return identical(after, before.layout)
+  moves_only(card, before.layout, after)
 }
 
 pub fn Play.is_holding(self) -> Bool { @grip is not none }
@@ -47,7 +72,9 @@ pub fn Play.is_solved(self) -> Bool {
 }
 
 pub fn Play.select(edit self, card: Int?) {
-  if @is_holding() or (card else 0) >= @layout.size() { return }
+  claim identical(@layout, old @layout)
+
+  if @is_holding() or not (0 <= (card else 0) < @layout.size()) { return }
   @selected = card
 }
 
@@ -57,6 +84,8 @@ pub fn has_slide_knob(layout: Layout, card: Int) -> Bool {
 }
 
 pub fn Play.press(edit self, pointer: Int, at: Point) {
+  claim identical(@layout, old @layout)
+
   if edit @grip is some(grip) { return grip.add_pointer(pointer, at) }
   target = @target_at(at)
   @selected = target.map(((card, _)) => card)
@@ -74,10 +103,14 @@ fn Play.target_at(self, at: Point) -> (Int, Hold)? {
 }
 
 pub fn Play.drag(edit self, pointer: Int, to: Point) {
+  claim identical(@layout, old @layout)
+
   if edit @grip is some(grip) { grip.move_pointer(pointer, to) }
 }
 
 pub fn Play.release(edit self, pointer: Int) {
+  claim moves_only_selected(old self, @layout)
+
   edit grip = @grip else return
   if not grip.remove_pointer(pointer) { return }
   card = grip.card
@@ -87,20 +120,35 @@ pub fn Play.release(edit self, pointer: Int) {
 }
 
 // Puts a held card back where it was.
-pub fn Play.cancel(edit self) { @grip = none }
+pub fn Play.cancel(edit self) {
+  claim identical(@shown(), old @layout)
+
+  @grip = none
+}
 
 pub fn Play.nudge(edit self, offset: Point) {
+  claim moves_only_selected(old self, @layout)
+
   card = @free_card() else return
   @step(card, held_by_rim(@layout.poses[card].shifted(offset)))
 }
 
 pub fn Play.spin(edit self, degrees: F64) {
+  claim moves_only_selected(old self, @layout)
+
   if edit @grip is some(grip) { return grip.spin(degrees) }
   card = @selected else return
   @step(card, spun_in_place(@layout.poses[card], degrees))
 }
 
 pub fn Play.restack(edit self, way: Way) {
+  claim moves_only_selected(old self, @layout)
+  claim if old @free_card() is some(card) {
+    every other in 0..@layout.size() {
+      other == card or has_passed(@layout.stacking, card, way, other)
+    }
+  }
+
   card = @free_card() else return
   var next = @layout
   next.restack(card, way)
@@ -109,6 +157,8 @@ pub fn Play.restack(edit self, way: Way) {
 
 // Tucks the selected card under one that it's over, or brings it over one that it's under.
 pub fn Play.tuck(edit self, other: Int) {
+  claim moves_only_selected(old self, @layout)
+
   card = @free_card() else return
   if not @layout.are_touching(card, other) { return }
   way: Way = if @layout.is_over(card, other) { :down } else { :up }
@@ -136,14 +186,26 @@ pub fn Play.can_redo(self) -> Bool { @history.can_redo() }
 
 pub fn Play.undo(edit self) {
   if @is_holding() { return }
-  (@stepping_card, @last_slip) = (none, none)
-  @history.undo(edit @layout)
+  var earlier = arrangement_of(@layout)
+  @history.undo(edit earlier)
+  @return_to(earlier)
 }
 
 pub fn Play.redo(edit self) {
   if @is_holding() { return }
+  var later = arrangement_of(@layout)
+  @history.redo(edit later)
+  @return_to(later)
+}
+
+fn arrangement_of(layout: Layout) -> Arrangement {
+  Arrangement { poses: layout.poses, stacking: layout.stacking }
+}
+
+fn Play.return_to(edit self, take remembered: Arrangement) {
   (@stepping_card, @last_slip) = (none, none)
-  @history.redo(edit @layout)
+  @layout = @layout.rearranged(remembered.poses, remembered.stacking)
+    else panic("these same cards have lain like this before")
 }
 
 // The selected card, unless a pointer has hold of it.
@@ -152,6 +214,8 @@ fn Play.free_card(self) -> Int? {
 }
 
 fn Play.step(edit self, card: Int, pose: Pose) {
+  proved require @free_card() == card
+
   var next = @layout
   next.place(card, pose)
   if next == @layout { return }
@@ -166,9 +230,11 @@ fn Play.commit(
   take slip: Slip? = none,
   joins_last_move: Bool = false,
 ) {
+  proved require is_layout_for(@challenge, next) and not @is_holding()
+
   if next == @layout { return }
   before = replace(edit @layout, next)
-  if not joins_last_move { @history.record(before) }
+  if not joins_last_move { @history.record(arrangement_of(before)) }
   @stepping_card = none
   @last_slip = slip
 

@@ -23,6 +23,13 @@ test "a press selects the card that shows there, and a tap is no move" {
   expect play.selected is none and play.layout == first().layout
 }
 
+test "a card that isn't in the hand can't be selected" {
+  var play = first()
+  play.select(2)
+  play.select(each(-1, 5))
+  expect play.selected == 2
+}
+
 test "a drag is one move, which can be undone and redone" {
   var play = first()
   play.press(1, on_the_four)
@@ -104,6 +111,12 @@ test "every numbered challenge can be solved with the player's own moves" {
   }
 
   expect play.is_solved()
+
+  // Only a weave gets this far, and its loop has to come back from the history.
+  play.undo()
+  expect not play.is_solved()
+  play.redo()
+  expect play.is_solved()
 }
 
 type Slot = Int where 0 <= it < 6
@@ -155,4 +168,40 @@ test "whatever is done, no card is lost, the table can be saved, and all of it c
   play.cancel()
   while play.can_undo() { play.undo() }
   expect play.layout == play.challenge.start
+}
+
+// The model is a list of every layout so far, and a place in it. Two cards are moved in turn, since
+// a run of steps by one card would be undone at once.
+type Turn = slide(i8, i8) | restack(Way) | tuck(Slot) | start_over | undo | redo
+
+test "undo and redo walk through the layouts that were on the table" (
+  turns: List<Turn>,
+  allows_tucks: Bool,
+) {
+  var play = Play(campaign.numbered(if allows_tucks { 19 } else { 7 }))
+  var layouts: List<Layout> = [play.layout], at = 0
+  for turn in turns {
+    play.select(at % 2)
+    match turn {
+      :slide(x, y) => play.nudge(Point { x: F64(x), y: F64(y) })
+      :restack(way) => play.restack(way)
+      :tuck(other) => play.tuck(other % play.layout.size())
+      :start_over => play.start_over()
+      :undo => play.undo()
+      :redo => play.redo()
+    }
+
+    if turn == :undo {
+      at = max(at - 1, 0)
+    } else if turn == :redo {
+      at = min(at + 1, layouts.size - 1)
+    } else if play.layout != layouts[at] {
+      at += 1
+      layouts.truncate(at)
+      layouts.push(play.layout)
+    }
+
+    expect play.layout == layouts[at]
+    expect play.can_undo() == (at > 0) and play.can_redo() == (at < layouts.size - 1)
+  }
 }

@@ -74,6 +74,10 @@ pub fn Progress.where_to_resume(self) -> Puzzle {
 
 // Anyone can edit what's saved, so it's none unless the player could have left the cards like that.
 pub fn Progress.layout(self, puzzle: Puzzle, start: Layout) -> Layout? {
+  claim if result is some(layout) {
+    layout.cards == start.cards and layout.allows_tucks == start.allows_tucks
+  }
+
   cards = (try @attempts.get(puzzle.id())).cards
   poses = cards.map(card => Pose.at(card.x, card.y).spun(card.degrees))
   if not poses.all(pose => pose.center.length() <= mat_radius + 1.0) { return none }

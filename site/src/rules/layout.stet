@@ -83,7 +83,7 @@ pub fn Layout.rearranged(self, take poses: List<Pose>, take stacking: Stacking) 
     if find_knot(stacking, poses, @allows_tucks, card) is not none { return none }
   }
 
-  Layout { ..self, poses, stacking }
+  Layout { ..copy self, poses, stacking }
 }
 
 pub fn Layout.size(self) -> Size { @cards.size }
