@@ -15,7 +15,7 @@ pub var current = Puzzle.numbered(1)
 pub var play = Play(campaign.numbered(1))
 pub var hints = Hints.unused
 
-live saved = storage.slot("only-these-pips", Progress {})
+live saved = storage.slot("only-these-pips", Progress())
 pub live progress = @saved.value
 
 pub live layout = @play.shown()
@@ -36,9 +36,8 @@ pub fn take_hint() {
 }
 
 fn save() {
-  (puzzle, table, used) = (@current, @play.layout, @hints)
-  is_won = @play.is_solved()
-  @saved.change(it => it.record(puzzle, table, used, is_won))
+  (puzzle, table, goal, used) = (@current, @play.layout, @play.challenge.goal, @hints)
+  @saved.change(it => it.record(puzzle, table, goal, used))
 }
 
 // The address says which challenge is open, so Back works, and a link can be sent to a friend.

@@ -86,6 +86,44 @@ test "two tabs keep each other's work" {
   expect lies_at(one, "3♦", Pose.at(-10, -4)) and lies_at(two, "9♣", Pose.at(0, -24))
 }
 
+test "a hint in one tab costs the star in another, and stays taken" {
+  set_time_limit(2m)
+  (one, two) = (open_tab("/?challenge=1"), open_tab("/?challenge=1"))
+  one.click("Hint")
+  one.click("Answer")
+  copy_answer(two, campaign.numbered(1))
+  two.click("Challenge 1")
+  expect two.is_visible("1, solved") and not two.is_visible("1, solved without a hint")
+  one.reload()
+  one.click("Start over")
+  expect one.is_visible(role(:img, "One answer"))
+}
+
+test "a star outlasts a later hint, and a move in a tab that was opened before it" {
+  set_time_limit(2m)
+  (one, two) = (open_tab("/?challenge=1"), open_tab("/?challenge=1"))
+  copy_answer(two, campaign.numbered(1))
+  for key in ["3", "shift+down"] { one.press(key) }
+  one.click("Hint")
+  one.reload()
+  one.click("Challenge 1")
+  expect one.is_visible("1, solved without a hint")
+}
+
+test "a hint that couldn't be saved still costs the star" {
+  set_time_limit(2m)
+  tab = open_tab("/?challenge=1")
+  tab.set_storage_full(true)
+  tab.click("Hint")
+  tab.click("Challenge 1")
+  tab.click(css(".tile", text: "2"))
+  tab.set_storage_full(false)
+  tab.back()
+  copy_answer(tab, campaign.numbered(1))
+  tab.click("Challenge 1")
+  expect tab.is_visible("1, solved") and not tab.is_visible("1, solved without a hint")
+}
+
 test "the game goes on if nothing can be saved" {
   tab = open_tab("/")
   tab.set_storage_full(true)

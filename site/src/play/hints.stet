@@ -10,7 +10,13 @@ pub type Hints = unused | counts | picture
 pub Hints is Json
 
 pub fn Hints.next(self) -> Hints {
+  claim result != :unused
+
   if self == :unused { :counts } else { :picture }
+}
+
+pub fn Hints.or_further(self, other: Hints) -> Hints {
+  if Int(self) >= Int(other) { self } else { other }
 }
 
 pub fn pips_to_show(challenge: Challenge, card: Card) -> Int {

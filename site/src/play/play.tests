@@ -161,8 +161,8 @@ test "whatever is done, no card is lost, the table can be saved, and all of it c
     expect play.shown().poses.all(pose => pose.center.length() < mat_radius + 0.01)
   }
 
-  var saved = Progress {}
-  saved.record(:numbered(19), play.layout, :unused, false)
+  var saved = Progress()
+  saved.record(:numbered(19), play.layout, play.challenge.goal, :unused)
   expect saved.layout(:numbered(19), play.challenge.start)?.stacking == play.layout.stacking
 
   play.cancel()

@@ -1,7 +1,8 @@
 // What's kept between visits: how each challenge's cards were left, and whether it was ever solved.
 import json { Json }
-import ../rules/campaign { last_number }
+import ../rules/campaign { Number, last_number }
 import ../rules/geometry { Pose }
+import ../rules/judge { Counts, solves }
 import ../rules/layout { Layout }
 import ../rules/mat { mat_radius }
 import ../rules/stacking { Stacking }
@@ -22,12 +23,47 @@ pub data SavedCard is Json { x: F64, y: F64, degrees: F64, under: List<Int> }
 pub data Attempt is Json { cards: List<SavedCard>, hints: Hints, medal: Medal }
 
 // Both fields know a puzzle by its id.
-pub data Progress is Json { attempts: Map<Text, Attempt> = Map(), last_played: Text = "" }
+pub type Progress { attempts: Map<Text, Attempt> = Map(), last_played: Text = "" }
+  claim every method {
+    every number: Number { keeps_the_record(:numbered(number), old self, self) }
+  }
 
-pub fn Progress.record(edit self, puzzle: Puzzle, layout: Layout, hints: Hints, is_solved: Bool) {
+pub Progress is Json
+
+// No medal is taken away, no hint is forgotten, and no star is given once there's been a hint.
+spec fn keeps_the_record(puzzle: Puzzle, before: Progress, after: Progress) -> Bool {
+  (before.medal(puzzle) == :unsolved or after.medal(puzzle) != :unsolved)
+    and (before.medal(puzzle) != :unaided or after.medal(puzzle) == :unaided)
+    and Int(after.hints(puzzle)) >= Int(before.hints(puzzle))
+    and (before.medal(puzzle) == :unaided
+      or after.medal(puzzle) != :unaided
+      or after.hints(puzzle) == :unused)
+}
+
+pub fn Progress.new() -> Progress {
+  claim every puzzle: Puzzle {
+    result.medal(puzzle) == :unsolved and result.hints(puzzle) == :unused
+  }
+
+  Progress {}
+}
+
+// `hints` are those that this tab knows of. Another tab may have taken more, and they count too.
+pub fn Progress.record(edit self, puzzle: Puzzle, layout: Layout, goal: Counts, hints: Hints) {
+  spec had_no_hint = hints == :unused and old @hints(puzzle) == :unused
+  claim (@medal(puzzle) == :unaided)
+    == (old @medal(puzzle) == :unaided or (solves(layout, goal) and had_no_hint))
+  claim (@medal(puzzle) != :unsolved) == (old @medal(puzzle) != :unsolved or solves(layout, goal))
+  claim Int(@hints(puzzle)) == max(Int(hints), Int(old @hints(puzzle)))
+  claim every number: Number {
+    other = Puzzle.numbered(number)
+    other == puzzle or identical(@attempts.get(other.id()), (old @attempts).get(other.id()))
+  }
+
   id = puzzle.id()
-  medal = better(@medal(puzzle), earned(hints, is_solved))
-  @attempts[id] = Attempt { cards: saved_cards(layout), hints, medal }
+  taken = hints.or_further(@hints(puzzle))
+  medal = better(@medal(puzzle), earned(taken, solves(layout, goal)))
+  @attempts[id] = Attempt { cards: saved_cards(layout), hints: taken, medal }
   @last_played = id
 
   // There's no end to the fresh deals, so only the latest is kept.

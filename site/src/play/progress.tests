@@ -1,11 +1,14 @@
 import ../rules/campaign
 
 fn answer(number: campaign.Number) -> Layout { campaign.numbered(number).answer }
+fn goal(number: Number) -> Counts { campaign.numbered(number).goal }
+
+const unmet = Counts { hearts: 99 }
 
 test "a layout reads back as it was left, tucks and all" {
   number = each(1..=last_number)
   var progress = Progress {}
-  progress.record(:numbered(number), answer(number), :unused, true)
+  progress.record(:numbered(number), answer(number), goal(number), :unused)
   read_back = json.decode<Progress>(json.encode(progress))
   blank = Layout(answer(number).cards, List.filled(answer(number).size(), Pose {}), number > 12)
   expect read_back.layout(:numbered(number), blank) == answer(number)
@@ -13,7 +16,7 @@ test "a layout reads back as it was left, tucks and all" {
 
 test "a saved layout is refused if nobody could have made it" {
   var progress = Progress {}
-  progress.record(:numbered(1), answer(1), :unused, false)
+  progress.record(:numbered(1), answer(1), unmet, :unused)
   edit cards = (progress.attempts.get("1") else panic("nothing was recorded")).cards
   match each("lost", "far", "itself", "loop") {
     "lost" => cards.truncate(4)
@@ -27,19 +30,26 @@ test "a saved layout is refused if nobody could have made it" {
 
 test "a medal is never taken away" {
   var progress = Progress {}
-  progress.record(:numbered(1), answer(1), :unused, true)
-  progress.record(:numbered(1), answer(1), :picture, false)
-  progress.record(:numbered(1), answer(1), :picture, true)
-  progress.record(:numbered(2), answer(2), :counts, true)
+  progress.record(:numbered(1), answer(1), goal(1), :unused)
+  progress.record(:numbered(1), answer(1), unmet, :picture)
+  progress.record(:numbered(1), answer(1), goal(1), :picture)
+  progress.record(:numbered(2), answer(2), goal(2), :counts)
   expect progress.medal(:numbered(1)) == :unaided and progress.medal(:numbered(2)) == :helped
   expect progress.solved_count() == 2 and progress.where_to_resume() == :numbered(3)
 }
 
+test "a hint isn't forgotten when a tab that never saw it saves" {
+  var progress = Progress {}
+  progress.record(:numbered(1), answer(1), unmet, :picture)
+  progress.record(:numbered(1), answer(1), goal(1), :unused)
+  expect progress.hints(:numbered(1)) == :picture and progress.medal(:numbered(1)) == :helped
+}
+
 test "only the latest fresh deal is kept" {
   var progress = Progress {}
-  progress.record(:numbered(1), answer(1), :unused, true)
-  progress.record(:dealt(:sharp, 5), answer(1), :unused, true)
-  progress.record(:dealt(:woven, 6), answer(1), :unused, false)
+  progress.record(:numbered(1), answer(1), goal(1), :unused)
+  progress.record(:dealt(:sharp, 5), answer(1), goal(1), :unused)
+  progress.record(:dealt(:woven, 6), answer(1), unmet, :unused)
   expect progress.attempts.keys() == ["1", "woven-6"]
   expect progress.solved_count() == 1 and progress.where_to_resume() == :dealt(:woven, 6)
 }
