@@ -16,6 +16,9 @@ import ./wording
 
 const config = site.Config { base: "./" }
 
+// What's saved only changes by Progress.record, which keeps every star.
+claim never uses Storage.set except [game.save]
+
 view Page() {
   var keys = shortcuts.Listener()
   live goal = game.play.challenge.goal

@@ -35,7 +35,7 @@ pub fn take_hint() {
   save()
 }
 
-fn save() {
+pub fn save() {
   (puzzle, table, goal, used) = (@current, @play.layout, @play.challenge.goal, @hints)
   @saved.change(it => it.record(puzzle, table, goal, used))
 }

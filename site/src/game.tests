@@ -1,4 +1,4 @@
-import test_tabs { BrowserTab, css, open_tab, role }
+import test_tabs { BrowserTab, css, open_blank_tab, open_tab, role }
 import ./hands { copy_answer, is_solved, lies_at }
 import ./rules/dealer
 import ./rules/geometry { Pose }
@@ -72,6 +72,26 @@ test "the list shows what's solved, with a star if no hint was taken" {
   tab.click("Challenge 2")
   expect ["1, solved without a hint", "2, solved", "3, not solved"].all(it => tab.is_visible(it))
   expect tab.is_visible("2 of 24 solved. A star means without a hint.")
+}
+
+// This is how the first version of the page wrote them.
+test "stars, hints and cards that were saved before are still read" {
+  tab = open_blank_tab()
+  cards = ["[1,2,3,4]", "[2,3,4]", "[3,4]", "[4]", "[]"].map(under => {
+    `{"x":12.5,"y":-3,"degrees":40,"under":` + under + "}"
+  })
+
+  first = `"1":{"cards":[],"hints":"picture","medal":"unaided"}`
+  second = `"2":{"cards":[` + cards.join(",") + `],"hints":"counts","medal":"helped"}`
+  tab.store(
+    :local,
+    "only-these-pips",
+    `{"attempts":{` + "{first},{second}" + `},"last_played":"2"}`,
+  )
+  tab.visit("/?challenge=2")
+  expect lies_at(tab, "5♦", Pose.at(12.5, -3, 40)) and tab.count(css(".aim")) == 5
+  tab.click("Challenge 2")
+  expect ["1, solved without a hint", "2, solved", "3, not solved"].all(it => tab.is_visible(it))
 }
 
 test "two tabs keep each other's work" {
