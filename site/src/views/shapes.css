@@ -1,7 +1,6 @@
 .paper {
   fill: var(--paper);
   stroke: #a99f88;
-  stroke-width: 0.3;
 }
 
 .pip,

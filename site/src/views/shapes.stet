@@ -40,10 +40,13 @@ pub view SuitIcon(suit: Suit) {
   </svg>
 }
 
+// The line round a card ends just where the card does.
+const edge_width = 0.3
+
 // A real card has small pips in its corners too. These don't, so that every pip in sight counts.
 pub view CardFace(card: Card) {
   <g class={card.suit.name}>
-    <path class="paper" d={card_path(-0.15)}/>
+    <path class="paper" d={card_path(-edge_width / 2.0)} stroke-width={edge_width}/>
     for degrees in [0, 180] {
       <text class="index" x="-26.4" y="-35.4" transform="rotate({degrees})">{card.index()}</text>
     }
