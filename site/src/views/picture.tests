@@ -1,10 +1,14 @@
 // What the player sees has to be what's judged.
-import test_tabs { BoundingBox, BrowserTab, css, open_tab }
-import ../rules/campaign
-import ../rules/cards { Rank }
+import json
+import test_tabs { BoundingBox, BrowserTab, css, open_blank_tab, open_tab }
+import ../hands { in_sight, is_solved }
+import ../play/progress { Progress }
+import ../rules/campaign { Number }
+import ../rules/cards { Card, Rank, Suit }
 import ../rules/footprint { Footprint }
 import ../rules/geometry { Pose }
 import ../rules/pip_shapes { outline }
+import ../rules/stacking { Stacking }
 import ./tracing { Outline, numbers, read, trace_path, trace_polygon }
 
 with test_tabs
@@ -107,4 +111,97 @@ test "the mat, a card and its pips are to scale on the screen" {
   for at, y in [-44.0, -14.0, 16.0] {
     expect measures(tab, tab.bounding_box(css(pip("3♦", at))), Point { y }, 10, 12.8)
   }
+}
+
+// A card as it's painted: its paper, the clips that it's drawn within, and its pips.
+data Painted { paper: Outline, clips: List<Outline>, pips: List<Outline> }
+
+fn Painted.shows_at(self, point: Point) -> Bool {
+  @paper.has(point) and @clips.all(clip => clip.has(point))
+}
+
+fn trace_card(tab: BrowserTab, name: Str, hand_size: Int) -> Painted {
+  var clips = List<Outline>()
+  for other in 0..hand_size {
+    (id, path) = ("#table-outside-{other}", "#table-outside-{other} path")
+    if tab.count(css("[clip-path='url({id})'] [data-card='{name}']")) == 1 {
+      clips.push(trace_path(tab, path).moved_by(tab, path))
+    }
+  }
+
+  pips = List.filled_by(tab.count(css("{face(name)} .pip")), at => {
+    trace_polygon(tab, pip(name, at)).moved_by(tab, pip(name, at)).moved_by(tab, face(name))
+  })
+
+  Painted { paper: trace_path(tab, "{face(name)} .paper").moved_by(tab, face(name)), clips, pips }
+}
+
+// Counts the pips from the picture alone, and compares that with what the page says.
+fn expect_figures_to_match_picture(tab: BrowserTab, hand: [Card]) {
+  painted = hand.map(card => trace_card(tab, card.short_name(), hand.size))
+  var whole = List<Int>(), cut = List<Point>()
+  for card, own in painted {
+    whole.push(0)
+    for shape in own.pips {
+      points = shape.points()
+      seen = points.filter(point => own.shows_at(point))
+      if seen.size == points.size { whole[card] += 1 }
+      if 0 < seen.size < points.size { cut.push(points[0]) }
+
+      // Nothing else is painted where a pip shows, so the order of painting doesn't matter.
+      expect seen.all(point => painted.count(other => other.shows_at(point)) == 1)
+    }
+  }
+
+  expect tab.texts(css(".showing"))
+    == List.filled_by(hand.size, at => "{whole[at]} of {hand[at].rank}")
+  expect in_sight(tab)
+    == Suit.all
+      .map(suit => {
+        total =
+          List.filled_by(hand.size, at => if hand[at].suit == suit { whole[at] } else { 0 }).sum()
+        "{total}"
+      })
+      .join(" ")
+
+  rings = List.filled_by(tab.count(css(".partial")), at => {
+    ring = ".table > :nth-child({at + 1} of .partial)"
+    trace_polygon(tab, "{ring} polygon").moved_by(tab, ring).points()[0]
+  })
+
+  expect rings.size == cut.size
+  expect cut.all(tip => rings.any(ring => (ring - tip).length() < 0.03))
+}
+
+// Opens a challenge with its cards left as they are in its answer.
+fn open_at_answer(number: Number) -> BrowserTab {
+  challenge = campaign.numbered(number)
+  places = challenge.start.cards.map(card => challenge.in_answer(card))
+  var stacking = Stacking()
+  for upper, a in places {
+    for lower, b in places {
+      if challenge.answer.is_over(a, b) { stacking.put_over(upper, lower) }
+    }
+  }
+
+  poses = places.map(at => challenge.answer.poses[at])
+  layout = challenge.start.rearranged(poses, stacking) else panic("the answer can't be laid out")
+  var progress = Progress()
+  progress.record(:numbered(number), layout, challenge.goal, :unused)
+  tab = open_blank_tab()
+  tab.store(:local, "only-these-pips", json.encode(progress))
+  tab.visit("/?challenge={number}")
+  tab
+}
+
+test "the page's counts and rings are those of its picture, in an answer and once that's spoiled" {
+  set_time_limit(2m)
+  number = each(1..=campaign.last_number)
+  hand = campaign.numbered(number).start.cards
+  tab = open_at_answer(number)
+  expect is_solved(tab)
+  expect_figures_to_match_picture(tab, hand)
+
+  for key in ["1", "shift+e", "t", "3", "shift+left", "4", "shift+up", "b"] { tab.press(key) }
+  expect_figures_to_match_picture(tab, hand)
 }
