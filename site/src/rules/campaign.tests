@@ -15,6 +15,10 @@ test "tucks are allowed in the second half, and needed in the last chapter" {
   expect chapter(style_of(number)).has(number)
 }
 
+test "every challenge starts with all of its cards on the mat" {
+  expect judge.survey(numbered(each(1..=last_number)).start).off_mat_count() == 0
+}
+
 // No point of a card moves by more than the shift and the turn together. The furthest is 53 mm from
 // its center, so a degree moves it by less than 0.93 mm.
 fn knocked(pose: Pose, millimeters: F64, edit rng: Rng) -> Pose {

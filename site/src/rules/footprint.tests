@@ -1,4 +1,5 @@
-import random
+import random { Rng }
+import ./mat
 
 fn card_at(x: F64, y: F64, degrees: F64 = 0.0) -> Footprint {
   Footprint { pose: Pose.at(x, y, degrees) }
@@ -85,4 +86,65 @@ test "clipping agrees with looking at the pip point by point" (seed: u32, suit: 
     :hidden => expect depths.all(depth => depth < 0.02)
     :partial => expect depths.any(depth => depth < 0.25) and depths.any(depth => depth > -0.25)
   }
+}
+
+// The check for slack rests on this. The model measures to the card's edge, with no clipping.
+test "a margin agrees with measuring from each point of the pip" (seed: u32, suit: Suit) {
+  var rng = random.new(seed)
+  margin = if rng.chance(0.5) { 2.5 } else { -2.5 }
+  pip = Pose.at(-20, 11, rng.float() * 360.0)
+  covers = List.filled_by(1 + rng.below(2), _ => random_card(pip.center, 26, 60, edit rng))
+  depths = sample_points(suit)
+    .map(point => clearance(covers, pip.to_table(point)).min() else panic("there are none"))
+
+  // A larger card has larger corners, which its straight sides overshoot by up to 0.03 mm.
+  match sight(suit, pip, covers.map(pose => Footprint { pose, margin })) {
+    :visible => expect depths.all(depth => depth > margin - 0.02)
+    :hidden => expect depths.all(depth => depth < margin + 0.04)
+    :partial => expect depths.any(depth => depth < margin + 0.25)
+      and depths.any(depth => depth > margin - 0.25)
+  }
+}
+
+// Whether a loop of three cards is a knot rests on this.
+test "three cards share ground just when some point is under them all" (seed: u32) {
+  var rng = random.new(seed)
+  margin = if rng.chance(0.5) { 2.5 } else { 0.0 }
+  poses = List.filled_by(3, _ => random_card(Point {}, 25, 55, edit rng))
+  var deepest = 1000.0
+  for x in -55..=55 {
+    for y in -55..=55 {
+      point = poses[0].center + Point { x: F64(x), y: F64(y) }
+      deepest = min(deepest, clearance(poses, point).max() else panic("there are none"))
+    }
+  }
+
+  // No spot is more than 0.71 mm from one of those points.
+  is_shared = share_ground(poses.map(pose => Footprint { pose, margin }))
+  expect if is_shared { deepest < margin + 0.75 } else { deepest > margin - 0.01 }
+}
+
+test "a card is on the mat just when all of its edge is" (seed: u32) {
+  var rng = random.new(seed)
+  pose = random_card(Point {}, 40, 60, edit rng)
+  rim = List.filled_by(1440, step => direction(F64(step) / 4.0) * 96.0)
+  gap = rim.map(point => clearance([pose], point)[0]).min() else panic("there are none")
+
+  // The points are 0.42 mm apart along the rim.
+  expect if mat.is_on_mat(pose) { (gap + mat.overhang(pose)).abs() < 0.01 } else { gap < 0.01 }
+}
+
+fn random_card(around: Point, nearest: F64, furthest: F64, edit rng: Rng) -> Pose {
+  offset = direction(rng.float() * 360.0) * (nearest + rng.float() * (furthest - nearest))
+  Pose { center: around + offset, degrees: rng.float() * 360.0 }
+}
+
+// How far a point is outside each card, from a poker card's own measurements.
+fn clearance(cards: [Pose], point: Point) -> List<F64> {
+  cards.map(pose => {
+    (offset, axis) = (point - pose.center, direction(pose.degrees))
+    across = offset.dot(axis).abs() - 28.0
+    along = (offset.y * axis.x - offset.x * axis.y).abs() - 40.5
+    (if across > 0.0 and along > 0.0 { across.hypot(along) } else { max(across, along) }) - 3.5
+  })
 }
