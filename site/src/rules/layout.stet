@@ -138,6 +138,7 @@ pub fn Layout.place(edit self, card: Int, pose: Pose) {
 
   @poses[card] = pose
   if @allows_tucks { untie(edit @stacking, @poses, card, :down) }
+  proof new_knots_have_the_card(old self, card, @poses, @stacking)
 }
 
 pub type Way = up | down
@@ -154,6 +155,8 @@ pub fn Layout.restack(edit self, card: Int, way: Way) {
 
     if other != card { pass(edit @stacking, card, way, other) }
   }
+
+  proof new_knots_have_the_card(old self, card, @poses, @stacking)
 }
 
 // Moves a card over or under one other, and leaves it between the rest. It also passes any card
@@ -174,10 +177,26 @@ pub fn Layout.tuck(edit self, card: Int, way: Way, other: Int) {
   if not @allows_tucks { return }
   pass(edit @stacking, card, way, other)
   untie(edit @stacking, @poses, card, way)
+  proof new_knots_have_the_card(old self, card, @poses, @stacking)
 }
 
 pub fn has_passed(stacking: Stacking, card: Int, way: Way, other: Int) -> Bool {
   if way == :up { stacking.is_over(card, other) } else { stacking.is_over(other, card) }
+}
+
+// After a move, only the card that moved has to be untied. Saying so keeps the moves' proofs quick.
+proof fn new_knots_have_the_card(before: Layout, card: Int, poses: [Pose], stacking: Stacking) {
+  require poses.size == before.size() and 0 <= card < poses.size
+  require every other in 0..poses.size {
+    other == card or identical(poses[other], before.poses[other])
+  }
+
+  require restacks_only(card, before.stacking, stacking)
+  require every b in 0..poses.size, c in 0..poses.size {
+    not is_knot(poses, stacking, before.allows_tucks, card, b, c)
+  }
+
+  claim can_lie(poses, stacking, before.allows_tucks)
 }
 
 spec fn never_turns_back(card: Int, way: Way, before: Stacking, after: Stacking) -> Bool {
