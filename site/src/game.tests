@@ -1,5 +1,5 @@
 import test_tabs { BrowserTab, css, open_blank_tab, open_tab, role }
-import ./hands { copy_answer, is_solved, lies_at }
+import ./hands { copy_answer, is_solved, lies_at, table_of }
 import ./rules/dealer
 import ./rules/geometry { Pose }
 import ./wording
@@ -43,6 +43,17 @@ test "a fresh deal has a link, which gives a friend the same challenge" {
   expect friend.is_visible("Show exactly {wording.goal(dealt.goal)}.") and not is_solved(friend)
   tab.click("Fresh deal")
   expect tab.address().contains("sharp-") and tab.address() != friend.address()
+}
+
+test "a deal's cards and hints are still there after another deal has been played" {
+  tab = open_tab("/?challenge=gentle-1")
+  for key in ["3", "shift+down", "t"] { tab.press(key) }
+  tab.click("Hint")
+  left = table_of(tab)
+  tab.visit("/?challenge=gentle-2")
+  for key in ["3", "shift+down"] { tab.press(key) }
+  tab.back()
+  expect table_of(tab) == left and tab.count(css(".aim")) == 5
 }
 
 test "an address that names no challenge says so, and opens another" {

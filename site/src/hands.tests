@@ -19,6 +19,14 @@ pub fn lies_at(tab: BrowserTab, card: Str, wanted: Pose) -> Bool {
   (pose.center - wanted.center).length() < 0.5 and turn.abs() < 0.5
 }
 
+// Where each card is drawn, and how many of its pips show.
+pub fn table_of(tab: BrowserTab) -> List<Text> {
+  List.filled_by(tab.count(css(".slot")), card => {
+    place = tab.attribute(css("#table-outside-{card} path"), "transform") else panic("no outline")
+    "{place} {tab.texts(css(".showing"))[card]}"
+  })
+}
+
 pub fn hold(tab: BrowserTab, from: Point, to: Point) {
   tab.point_at(mat(), from.x, from.y)
   tab.pointer_down()
