@@ -60,6 +60,13 @@ pub fn Progress.record(edit self, puzzle: Puzzle, layout: Layout, goal: Counts, 
     other == puzzle or identical(@attempts.get(other.id()), (old @attempts).get(other.id()))
   }
 
+  // Nor is another deal touched, until 50 have been played.
+  claim if (old @attempts).keys().count(is_deal) < 50 {
+    every other: Text {
+      other == puzzle.id() or identical(@attempts.get(other), (old @attempts).get(other))
+    }
+  }
+
   id = puzzle.id()
   taken = hints.or_further(@hints(puzzle))
   medal = better(@medal(puzzle), earned(taken, solves(layout, goal)))
@@ -71,6 +78,8 @@ pub fn Progress.record(edit self, puzzle: Puzzle, layout: Layout, goal: Counts, 
     @attempts.retain((other, _) => other == id or not other.has('-'))
   }
 }
+
+fn is_deal(id: Text) -> Bool { id.has('-') }
 
 fn earned(hints: Hints, is_solved: Bool) -> Medal {
   if not is_solved { return :unsolved }

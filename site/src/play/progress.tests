@@ -1,3 +1,4 @@
+import random
 import ../rules/campaign
 
 fn answer(number: campaign.Number) -> Layout { campaign.numbered(number).answer }
@@ -52,4 +53,27 @@ test "only the latest fresh deal is kept" {
   progress.record(:dealt(:woven, 6), answer(1), unmet, :unused)
   expect progress.attempts.keys() == ["1", "woven-6"]
   expect progress.solved_count() == 1 and progress.where_to_resume() == :dealt(:woven, 6)
+}
+
+// The model lists every puzzle that has been played, with the latest last.
+test "every numbered challenge is remembered, and the 50 deals that were played last" (seed: u32) {
+  var rng = random.new(seed), progress = Progress(), played = List<Puzzle>()
+  layout = Layout([], [], false)
+  for _ in 0..150 {
+    puzzle: Puzzle = if rng.chance(0.2) {
+      :numbered(rng.between(1, 24))
+    } else {
+      :dealt(:sharp, rng.below(80))
+    }
+
+    progress.record(puzzle, layout, unmet, :counts)
+    played.retain(other => other != puzzle)
+    played.push(puzzle)
+    if rng.chance(0.05) { progress = json.decode<Progress>(json.encode(progress)) }
+  }
+
+  for at, puzzle in played {
+    is_kept = puzzle is :numbered(_) or played[at..].count(later => later is :dealt(_, _)) <= 50
+    expect (progress.hints(puzzle) == :counts) == is_kept
+  }
 }
