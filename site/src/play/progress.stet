@@ -9,6 +9,9 @@ import ../rules/stacking { Stacking }
 import ./hints { Hints }
 import ./puzzle { Puzzle }
 
+// There's no end to the fresh deals, and every move writes the whole save.
+const deals_kept = 50
+
 // These are in order, from the worst to the best.
 pub table Medal | label: Str {
   unsolved      | "not solved"
@@ -70,13 +73,13 @@ pub fn Progress.record(edit self, puzzle: Puzzle, layout: Layout, goal: Counts, 
   id = puzzle.id()
   taken = hints.or_further(@hints(puzzle))
   medal = better(@medal(puzzle), earned(taken, solves(layout, goal)))
+  deals = @attempts.keys().filter(is_deal)
+  is_one_too_many = is_deal(id) and not @attempts.has(id) and deals.size >= deals_kept
+
+  // The puzzle is put back at the end, so the first deal is the one that was played longest ago.
+  @attempts.retain((other, _) => other != id and not (is_one_too_many and other == deals[0]))
   @attempts[id] = Attempt { cards: saved_cards(layout), hints: taken, medal }
   @last_played = id
-
-  // There's no end to the fresh deals, so only the latest is kept.
-  if puzzle is :dealt(_, _) {
-    @attempts.retain((other, _) => other == id or not other.has('-'))
-  }
 }
 
 fn is_deal(id: Text) -> Bool { id.has('-') }

@@ -46,12 +46,12 @@ test "a hint isn't forgotten when a tab that never saw it saves" {
   expect progress.hints(:numbered(1)) == :picture and progress.medal(:numbered(1)) == :helped
 }
 
-test "only the latest fresh deal is kept" {
+test "fresh deals are resumed, but aren't counted among the solved" {
   var progress = Progress {}
   progress.record(:numbered(1), answer(1), goal(1), :unused)
   progress.record(:dealt(:sharp, 5), answer(1), goal(1), :unused)
   progress.record(:dealt(:woven, 6), answer(1), unmet, :unused)
-  expect progress.attempts.keys() == ["1", "woven-6"]
+  expect progress.attempts.keys() == ["1", "sharp-5", "woven-6"]
   expect progress.solved_count() == 1 and progress.where_to_resume() == :dealt(:woven, 6)
 }
 
