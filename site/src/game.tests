@@ -117,6 +117,15 @@ test "two tabs keep each other's work" {
   expect lies_at(one, "3♦", Pose.at(-10, -4)) and lies_at(two, "9♣", Pose.at(0, -24))
 }
 
+test "a hint in a tab that was left open doesn't undo the moves made in another" {
+  (one, two) = (open_tab("/?challenge=1"), open_tab("/?challenge=1"))
+  for key in ["3", "shift+down"] { one.press(key) }
+  one.close()
+  two.click("Hint")
+  two.reload()
+  expect lies_at(two, "3♦", Pose.at(0, -4))
+}
+
 test "a hint in one tab costs the star in another, and stays taken" {
   set_time_limit(2m)
   (one, two) = (open_tab("/?challenge=1"), open_tab("/?challenge=1"))
