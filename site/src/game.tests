@@ -1,3 +1,4 @@
+import random
 import test_tabs { BrowserTab, css, open_blank_tab, open_tab, role }
 import ./hands { copy_answer, is_solved, lies_at, table_of }
 import ./rules/dealer
@@ -124,6 +125,35 @@ test "a hint in a tab that was left open doesn't undo the moves made in another"
   two.click("Hint")
   two.reload()
   expect lies_at(two, "3♦", Pose.at(0, -4))
+}
+
+const puzzles: List<Text> = ["1", "19", "gentle-1"]
+
+test "every tab shows a puzzle's cards and hints as they were last left, in whichever tab" {
+  set_time_limit(2m)
+  var rng = random.new(each(0..6))
+  tabs = [open_tab("/?challenge=1"), open_tab("/?challenge=1")]
+  var tables = Map<Text, List<Text>>(), hinted = Set<Text>()
+  for _ in 0..25 {
+    tab = tabs[rng.below(2)]
+    match rng.below(6) {
+      0 => tab.visit("/?challenge={puzzles[rng.below(3)]}")
+      1 => if tab.is_visible("Hint") {
+        tab.click("Hint")
+        hinted.add(tab.address())
+      }
+      else => {
+        tab.press("{rng.between(1, 5)}")
+        tab.press(["shift+up", "shift+e", "t", "b", "ctrl+z", "ctrl+shift+z"][rng.below(6)])
+        tables[tab.address()] = table_of(tab)
+      }
+    }
+
+    for seen in tabs {
+      expect table_of(seen) == tables.get_or_insert(seen.address(), table_of(seen))
+      expect (seen.count(css(".aim")) > 0) == hinted.has(seen.address())
+    }
+  }
 }
 
 test "a hint in one tab costs the star in another, and stays taken" {
