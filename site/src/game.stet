@@ -15,7 +15,7 @@ pub var current = Puzzle.numbered(1)
 pub var play = Play(campaign.numbered(1))
 pub var hints = Hints.unused
 
-live saved = storage.slot("only-these-pips", Progress())
+live saved = storage.slot("only-these-pips", Progress(), on.outside_change: catch_up())
 pub live progress = @saved.value
 
 pub live layout = @play.shown()
@@ -38,6 +38,14 @@ pub fn take_hint() {
 pub fn save() {
   (puzzle, table, goal, used) = (@current, @play.layout, @play.challenge.goal, @hints)
   @saved.change(it => it.record(puzzle, table, goal, used))
+}
+
+// A tab that fell behind would save its old layout over the newer one.
+fn catch_up() {
+  (newest, puzzle) = (@progress, @current)
+  @hints = @hints.or_further(newest.hints(puzzle))
+  edit go = @play
+  if newest.layout(puzzle, go.challenge.start) is some(left) { go.catch_up(left) }
 }
 
 // The address says which challenge is open, so Back works, and a link can be sent to a friend.

@@ -1,8 +1,8 @@
 import random
 import test_tabs { BrowserTab, css, open_blank_tab, open_tab, role }
-import ./hands { copy_answer, is_solved, lies_at, table_of }
+import ./hands { copy_answer, hold, is_solved, lies_at, table_of }
 import ./rules/dealer
-import ./rules/geometry { Pose }
+import ./rules/geometry { Point, Pose }
 import ./wording
 
 with test_tabs
@@ -125,6 +125,25 @@ test "a hint in a tab that was left open doesn't undo the moves made in another"
   two.click("Hint")
   two.reload()
   expect lies_at(two, "3♦", Pose.at(0, -4))
+}
+
+test "Undo brings back what another tab's moves replaced, and Redo returns to those" {
+  (one, two) = (open_tab("/?challenge=1"), open_tab("/?challenge=1"))
+  for key in ["3", "shift+down"] { one.press(key) }
+  for key in ["3", "shift+left", "t", "shift+e"] { two.press(key) }
+  one.click("Undo")
+  expect [one, two].all(tab => lies_at(tab, "3♦", Pose.at(0, -4)))
+  one.click("Redo")
+  expect [one, two].all(tab => lies_at(tab, "3♦", Pose.at(-10, -4, 15)))
+}
+
+test "a move in another challenge leaves this tab's drag and its Redo alone" {
+  (one, two) = (open_tab("/?challenge=1"), open_tab("/?challenge=7"))
+  for key in ["3", "shift+q", "t", "ctrl+z"] { one.press(key) }
+  hold(one, Point { x: 50 }, Point { x: 30 })
+  held = table_of(one)
+  for key in ["3", "shift+down"] { two.press(key) }
+  expect table_of(one) == held and one.is_enabled("Redo")
 }
 
 const puzzles: List<Text> = ["1", "19", "gentle-1"]

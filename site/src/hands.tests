@@ -21,9 +21,10 @@ pub fn lies_at(tab: BrowserTab, card: Str, wanted: Pose) -> Bool {
 
 // Where each card is drawn, and how many of its pips show.
 pub fn table_of(tab: BrowserTab) -> List<Text> {
-  List.filled_by(tab.count(css(".slot")), card => {
+  showing = tab.texts(css(".showing"))
+  List.filled_by(showing.size, card => {
     place = tab.attribute(css("#table-outside-{card} path"), "transform") else panic("no outline")
-    "{place} {tab.texts(css(".showing"))[card]}"
+    "{place} {showing[card]}"
   })
 }
 

@@ -14,6 +14,9 @@ pub data Slip { card: Int, way: Way, past: List<Int> }
 // cards or other rules.
 data Arrangement { poses: List<Pose>, stacking: Stacking }
 
+// Changes that are undone all at once: small steps by one card, or moves in another tab.
+type Run = steps(card: Int) | elsewhere
+
 pub type Play {
   pub readonly challenge: Challenge,
   // A card that's being held isn't moved here until it's let go.
@@ -22,8 +25,7 @@ pub type Play {
   pub readonly last_slip: Slip? = none,
   grip: Grip? = none,
   history: undo.History<Arrangement> = undo.History<Arrangement>.new(),
-  // A run of small steps by one card is undone all at once.
-  stepping_card: Int? = none,
+  run: Run? = none,
 }
   claim is_layout_for(@challenge, @layout)
   claim every method { identical(@challenge, old @challenge) }
@@ -181,6 +183,15 @@ pub fn Play.start_over(edit self) {
   @commit(@challenge.start)
 }
 
+// Takes over a layout that was made in another tab. Undo brings this tab's own back.
+pub fn Play.catch_up(edit self, take layout: Layout) {
+  proved require is_layout_for(@challenge, layout)
+
+  if layout == @layout { return }
+  @cancel()
+  @commit(layout, run: :elsewhere)
+}
+
 pub fn Play.can_undo(self) -> Bool { @history.can_undo() }
 pub fn Play.can_redo(self) -> Bool { @history.can_redo() }
 
@@ -203,7 +214,7 @@ fn arrangement_of(layout: Layout) -> Arrangement {
 }
 
 fn Play.return_to(edit self, take remembered: Arrangement) {
-  (@stepping_card, @last_slip) = (none, none)
+  (@run, @last_slip) = (none, none)
   @layout = @layout.rearranged(remembered.poses, remembered.stacking)
     else panic("these same cards have lain like this before")
 }
@@ -218,24 +229,16 @@ fn Play.step(edit self, card: Int, pose: Pose) {
 
   var next = @layout
   next.place(card, pose)
-  if next == @layout { return }
-  slip = slip_between(@layout, next, card, :down)
-  @commit(next, slip: slip, joins_last_move: @stepping_card == card)
-  @stepping_card = card
+  @commit(next, slip: slip_between(@layout, next, card, :down), run: :steps(card))
 }
 
-fn Play.commit(
-  edit self,
-  take next: Layout,
-  take slip: Slip? = none,
-  joins_last_move: Bool = false,
-) {
+fn Play.commit(edit self, take next: Layout, take slip: Slip? = none, run: Run? = none) {
   proved require is_layout_for(@challenge, next) and not @is_holding()
 
   if next == @layout { return }
   before = replace(edit @layout, next)
-  if not joins_last_move { @history.record(arrangement_of(before)) }
-  @stepping_card = none
+  if run is none or run != @run { @history.record(arrangement_of(before)) }
+  @run = run
   @last_slip = slip
 
   // The knobs are put away, so that the finished layout can be admired.
