@@ -106,6 +106,18 @@ test "stars, hints and cards that were saved before are still read" {
   expect ["1, solved without a hint", "2, solved", "3, not solved"].all(it => tab.is_visible(it))
 }
 
+test "one damaged card in the save costs no star" {
+  tab = open_blank_tab()
+  first = `"1":{"cards":[],"hints":"unused","medal":"unaided"}`
+  second = `"2":{"cards":[{"x":null}],"hints":"counts","medal":"helped"}`
+  tab.store(:local, "only-these-pips", `{"attempts":{` + "{first},{second}" + `}}`)
+  tab.visit("/?challenge=7")
+  for key in ["3", "shift+down"] { tab.press(key) }
+  tab.reload()
+  tab.click("Challenge 7")
+  expect ["1, solved without a hint", "2, solved", "3, not solved"].all(it => tab.is_visible(it))
+}
+
 test "two tabs keep each other's work" {
   (one, two) = (open_tab("/?challenge=1"), open_tab("/?challenge=7"))
   one.press("3")
