@@ -51,6 +51,8 @@ pub fn Progress.new() -> Progress {
   Progress {}
 }
 
+pub fn Progress.from_text(text: Str) -> Progress? { json.try_decode<Progress>(text) }
+
 // `hints` are those that this tab knows of. Another tab may have taken more, and they count too.
 pub fn Progress.record(edit self, puzzle: Puzzle, layout: Layout, goal: Counts, hints: Hints) {
   spec had_no_hint = hints == :unused and old @hints(puzzle) == :unused

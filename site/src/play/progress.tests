@@ -77,3 +77,39 @@ test "every numbered challenge is remembered, and the 50 deals that were played 
     expect (progress.hints(puzzle) == :counts) == is_kept
   }
 }
+
+table Part    | path: Str {
+  last_played | "last_played"
+  attempt     | "attempts 2"
+  medal       | "attempts 2 medal"
+  hints       | "attempts 2 hints"
+  cards       | "attempts 2 cards"
+  card        | "attempts 2 cards 3"
+  angle       | "attempts 2 cards 3 degrees"
+  covers      | "attempts 2 cards 3 under"
+}
+
+test "whatever becomes of one part of a save, the rest is still read" (
+  part: Part,
+  replacement: json.Sample?,
+) {
+  var before = Progress()
+  before.record(:numbered(1), answer(1), goal(1), :unused)
+  before.record(:numbered(2), answer(2), goal(2), :counts)
+  before.record(:dealt(:sharp, 5), answer(7), unmet, :picture)
+
+  var tree = json.parse(json.encode(before)).tree()
+  path = part.path.words().list()
+  match replacement {
+    some(value) => expect tree.put_at(path, value.tree())
+    none => expect tree.remove_at(path) is not none
+  }
+
+  after = Progress.from_text(tree.json()) else panic("the whole save was refused")
+  expect ["1", "sharp-5"].all(id => after.attempts.get(id) == before.attempts.get(id))
+  expect part == :last_played or after.last_played == "sharp-5"
+  if part == :attempt { return }
+  expect part == :medal or after.medal(:numbered(2)) == :helped
+  expect part == :hints or after.hints(:numbered(2)) == :counts
+  expect part.path.contains("cards") or after.layout(:numbered(2), answer(2)) == answer(2)
+}
