@@ -113,6 +113,7 @@ test "one damaged card in the save costs no star" {
   tab.store(:local, "only-these-pips", `{"attempts":{` + "{first},{second}" + `}}`)
   tab.visit("/?challenge=7")
   for key in ["3", "shift+down"] { tab.press(key) }
+  expect (tab.stored(:local, "only-these-pips.replaced") else "").contains(second)
   tab.reload()
   tab.click("Challenge 7")
   expect ["1, solved without a hint", "2, solved", "3, not solved"].all(it => tab.is_visible(it))

@@ -51,7 +51,29 @@ pub fn Progress.new() -> Progress {
   Progress {}
 }
 
-pub fn Progress.from_text(text: Str) -> Progress? { json.try_decode<Progress>(text) }
+// A part that can't be read starts afresh, and takes nothing else with it.
+pub fn Progress.from_text(text: Str) -> Progress? {
+  if json.try_decode<Progress>(text) is some(whole) { return whole }
+
+  save = try json.try_decode<Parts>(text)
+  var attempts = Map<Text, Attempt>()
+  for id, attempt in try read_part<Parts>(save, "attempts") {
+    parts = json.try_decode<Parts>(attempt.text()) else continue
+    attempts[id] = Attempt {
+      cards: read_part<List<SavedCard>>(parts, "cards") else [],
+      hints: read_part<Hints>(parts, "hints") else :unused,
+      medal: read_part<Medal>(parts, "medal") else :unsolved,
+    }
+  }
+
+  Progress { attempts, last_played: read_part<Text>(save, "last_played") else "" }
+}
+
+type Parts = Map<Text, json.RawJson>
+
+fn read_part<T: Json + Owned>(parts: Parts, name: Str) -> T? {
+  json.try_decode<T>((try parts.get(name)).text())
+}
 
 // `hints` are those that this tab knows of. Another tab may have taken more, and they count too.
 pub fn Progress.record(edit self, puzzle: Puzzle, layout: Layout, goal: Counts, hints: Hints) {
