@@ -50,6 +50,16 @@ test "a weave is drawn as it's judged, and comes undone if its hole is closed" {
   expect not is_solved(tab)
 }
 
+test "a card that closes a weave's hole by the arrow keys is still said to have slipped" {
+  set_time_limit(2m)
+  tab = open_tab("/?challenge=19")
+  copy_answer(tab, campaign.numbered(19))
+  tab.click("5 of diamonds")
+  for _ in 0..4 { tab.press("shift+up") }
+  expect is_drawn_under(tab, "5♦", "5♥")
+  expect tab.texts(css(".slip")) == ["The 5♦ also had to go under the 5♥ and the 5♠."]
+}
+
 // Whether one card is clipped by an outline that lies where the other does.
 fn is_drawn_under(tab: BrowserTab, lower: Str, upper: Str) -> Bool {
   place = tab.attribute(css("[data-card='{upper}']"), "transform") else panic("no {upper}")
