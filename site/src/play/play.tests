@@ -93,8 +93,9 @@ test "starting over can be undone" {
   expect play.layout == moved
 }
 
-test "every numbered challenge can be solved with the player's own moves" {
-  var play = Play(campaign.numbered(each(1..=campaign.last_number)))
+// Copies a challenge's answer from the bottom up, and stops if it's solved early.
+fn solved(number: campaign.Number) -> Play {
+  var play = Play(campaign.numbered(number))
   answer = copy play.challenge.answer
   for at, face in answer.cards {
     card = play.layout.cards.find(face) else panic("the answer has another card")
@@ -103,16 +104,23 @@ test "every numbered challenge can be solved with the player's own moves" {
     play.nudge(play.layout.poses[card].center * -1.0)
     play.spin(answer.poses[at].degrees - play.layout.poses[card].degrees)
     play.nudge(answer.poses[at].center)
-    if play.is_solved() { return }
+    if play.is_solved() { return play }
   }
 
   for other in answer.cards_over(answer.size() - 1) {
     play.tuck(play.layout.cards.find(answer.cards[other]) else panic("the answer has another card"))
   }
 
+  play
+}
+
+test "every numbered challenge can be solved with the player's own moves" {
+  number = each(1..=campaign.last_number)
+  var play = solved(number)
   expect play.is_solved()
 
-  // Only a weave gets this far, and its loop has to come back from the history.
+  // A weave's loop has to come back from the history.
+  if number <= 18 { return }
   play.undo()
   expect not play.is_solved()
   play.redo()
@@ -203,5 +211,40 @@ test "undo and redo walk through the layouts that were on the table" (
 
     expect play.layout == layouts[at]
     expect play.can_undo() == (at > 0) and play.can_redo() == (at < layouts.size - 1)
+  }
+}
+
+// A key that's held down or a wheel that's turned, which moves a card in several small steps.
+data Sweep { card: Slot, x: Step, y: Step, degrees: Step, steps: Slot }
+type Step = Int where -10 <= it <= 10
+
+fn take_step(edit play: Play, sweep: Sweep) {
+  play.nudge(Point { x: F64(sweep.x), y: F64(sweep.y) })
+  play.spin(F64(sweep.degrees))
+}
+
+fn undone(play: Play) -> Layout {
+  var earlier = play
+  earlier.undo()
+  earlier.layout
+}
+
+test "a slide names every card that it has gone under, until the next move" (sweeps: List<Sweep>) {
+  woven = solved(19)
+  var play = Play(woven.challenge, resumed: woven.layout)
+  for sweep in sweeps {
+    play.select(sweep.card)
+    for _ in 0..sweep.steps {
+      take_step(edit play, sweep)
+      before = undone(play)
+      for upper in 0..6 {
+        passed = before.positions().filter(lower => {
+          before.is_over(upper, lower) and not play.layout.is_over(upper, lower)
+        })
+
+        said = if play.last_slip is some(slip) and slip.card == upper { slip.past } else { [] }
+        expect said == passed
+      }
+    }
   }
 }
