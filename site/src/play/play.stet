@@ -177,6 +177,12 @@ fn slip_between(before: Layout, after: Layout, card: Int, way: Way, asked: Int? 
   if past.is_empty() { none } else { Slip { card, way, past } }
 }
 
+fn both_slips(take earlier: Slip?, take later: Slip?) -> Slip? {
+  first = earlier else return later
+  second = later else return first
+  Slip { ..second, past: (first.past + second.past).sorted() }
+}
+
 pub fn Play.start_over(edit self) {
   @cancel()
   @selected = none
@@ -237,9 +243,12 @@ fn Play.commit(edit self, take next: Layout, take slip: Slip? = none, run: Run? 
 
   if next == @layout { return }
   before = replace(edit @layout, next)
-  if run is none or run != @run { @history.record(arrangement_of(before)) }
-  @run = run
-  @last_slip = slip
+  if run is not none and run == @run {
+    @last_slip = both_slips(@last_slip, slip)
+  } else {
+    @history.record(arrangement_of(before))
+    (@run, @last_slip) = (run, slip)
+  }
 
   // The knobs are put away, so that the finished layout can be admired.
   if @is_solved() { @selected = none }
