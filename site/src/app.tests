@@ -67,6 +67,20 @@ test "the keys select, slide, spin and restack" {
   expect lies_at(tab, "3♦", Pose.at(1, -5, 14))
 }
 
+test "Undo brings back a win that was made with the keys and then spoiled" {
+  set_time_limit(2m)
+  tab = open_tab("/")
+  copy_answer(tab, campaign.numbered(1))
+  drag(tab, Point { x: -40 }, Point { x: -55 })
+  tab.press("shift+right")
+  expect is_solved(tab)
+  tab.press("1")
+  tab.press("shift+left")
+  expect not is_solved(tab)
+  tab.click("Undo")
+  expect is_solved(tab)
+}
+
 test "Escape puts back a card that's being dragged" {
   tab = open_tab("/")
   hold(tab, Point { x: -26, y: -52 }, Point { x: -26, y: -22 })
