@@ -248,3 +248,26 @@ test "a slide names every card that it has gone under, until the next move" (swe
     }
   }
 }
+
+test "every win can be got back by Undo" (sweeps: List<Sweep>) {
+  var play = solved(1), wins = List<Layout>()
+  for sweep in sweeps {
+    back = Sweep { ..sweep, x: -sweep.x, y: -sweep.y, degrees: -sweep.degrees }
+    for leg in [sweep, back] {
+      for _ in 0..leg.steps {
+        was_solved = play.is_solved()
+        play.select(leg.card)
+        take_step(edit play, leg)
+        if play.is_solved() and not was_solved { wins.push(play.layout) }
+      }
+    }
+  }
+
+  var history: List<Layout> = [play.layout]
+  while play.can_undo() {
+    play.undo()
+    history.push(play.layout)
+  }
+
+  expect wins.all(win => history.has(win))
+}
