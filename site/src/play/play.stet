@@ -250,6 +250,6 @@ fn Play.commit(edit self, take next: Layout, take slip: Slip? = none, run: Run? 
     (@run, @last_slip) = (run, slip)
   }
 
-  // The knobs are put away, so that the finished layout can be admired.
-  if @is_solved() { @selected = none }
+  // The knobs are put away, so that the finished layout can be admired, and Undo will stop at it.
+  if @is_solved() { (@selected, @run) = (none, none) }
 }
