@@ -81,6 +81,14 @@ test "Undo brings back a win that was made with the keys and then spoiled" {
   expect is_solved(tab)
 }
 
+test "the keys can go on sliding a card of a solved layout" {
+  set_time_limit(2m)
+  tab = open_tab("/")
+  copy_answer(tab, campaign.numbered(1))
+  for key in ["1", "left", "left", "left"] { tab.press(key) }
+  expect lies_at(tab, "6♥", Pose.at(-19, 0))
+}
+
 test "Escape puts back a card that's being dragged" {
   tab = open_tab("/")
   hold(tab, Point { x: -26, y: -52 }, Point { x: -26, y: -22 })
