@@ -15,7 +15,13 @@ pub var current = Puzzle.numbered(1)
 pub var play = Play(campaign.numbered(1))
 pub var hints = Hints.unused
 
-live saved = storage.slot("only-these-pips", Progress(), from_text: Progress.from_text, on.outside_change: catch_up())
+live saved = storage.slot(
+  "only-these-pips",
+  Progress(),
+  from_text: Progress.from_text,
+  on.outside_change: catch_up(),
+)
+
 pub live progress = @saved.value
 
 pub live layout = @play.shown()
