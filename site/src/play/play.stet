@@ -59,6 +59,13 @@ spec fn moves_only_selected(before: Play, after: Layout) -> Bool {
   moves_only(card, before.layout, after)
 }
 
+// A card stays selected while it's moved, until a move turns an unsolved layout into a solved one.
+spec fn keeps_selection(before: Play, after: Play) -> Bool {
+  goal = before.challenge.goal
+  after.selected == before.selected
+    or (solves(after.layout, goal) and not solves(before.layout, goal))
+}
+
 pub fn Play.is_holding(self) -> Bool { @grip is not none }
 pub fn Play.is_moving(self) -> Bool { @grip?.has_moved else false }
 
@@ -112,6 +119,7 @@ pub fn Play.drag(edit self, pointer: Int, to: Point) {
 
 pub fn Play.release(edit self, pointer: Int) {
   claim moves_only_selected(old self, @layout)
+  claim keeps_selection(old self, self)
 
   edit grip = @grip else return
   if not grip.remove_pointer(pointer) { return }
@@ -130,6 +138,7 @@ pub fn Play.cancel(edit self) {
 
 pub fn Play.nudge(edit self, offset: Point) {
   claim moves_only_selected(old self, @layout)
+  claim keeps_selection(old self, self)
 
   card = @free_card() else return
   @step(card, held_by_rim(@layout.poses[card].shifted(offset)))
@@ -137,6 +146,7 @@ pub fn Play.nudge(edit self, offset: Point) {
 
 pub fn Play.spin(edit self, degrees: F64) {
   claim moves_only_selected(old self, @layout)
+  claim keeps_selection(old self, self)
 
   if edit @grip is some(grip) { return grip.spin(degrees) }
   card = @selected else return
@@ -145,6 +155,7 @@ pub fn Play.spin(edit self, degrees: F64) {
 
 pub fn Play.restack(edit self, way: Way) {
   claim moves_only_selected(old self, @layout)
+  claim keeps_selection(old self, self)
   claim if old @free_card() is some(card) {
     every other in 0..@layout.size() {
       other == card or has_passed(@layout.stacking, card, way, other)
@@ -160,6 +171,7 @@ pub fn Play.restack(edit self, way: Way) {
 // Tucks the selected card under one that it's over, or brings it over one that it's under.
 pub fn Play.tuck(edit self, other: Int) {
   claim moves_only_selected(old self, @layout)
+  claim keeps_selection(old self, self)
 
   card = @free_card() else return
   if not @layout.are_touching(card, other) { return }
