@@ -254,6 +254,7 @@ fn Play.commit(edit self, take next: Layout, take slip: Slip? = none, run: Run? 
   proved require is_layout_for(@challenge, next) and not @is_holding()
 
   if next == @layout { return }
+  is_win = solves(next, @challenge.goal) and not solves(@layout, @challenge.goal)
   before = replace(edit @layout, next)
   if run is not none and run == @run {
     @last_slip = both_slips(@last_slip, slip)
@@ -263,5 +264,5 @@ fn Play.commit(edit self, take next: Layout, take slip: Slip? = none, run: Run? 
   }
 
   // The knobs are put away, so that the finished layout can be admired, and Undo will stop at it.
-  if @is_solved() { (@selected, @run) = (none, none) }
+  if is_win { (@selected, @run) = (none, none) }
 }
