@@ -3,6 +3,7 @@ import widgets/shortcuts
 import widgets/toasts
 import ./game
 import ./play/commands { keys_for }
+import ./play/progress { Progress }
 import ./views/coach { Coach }
 import ./views/goal { Goal }
 import ./views/hand { Hand }
@@ -16,8 +17,9 @@ import ./wording
 
 const config = site.Config { base: "./" }
 
-// What's saved only changes by Progress.record, which keeps every star.
+// Only `save` writes to storage, and it mustn't start afresh from a new Progress.
 claim never uses Storage.set except [game.save]
+claim never uses Progress.new except [game.saved]
 
 view Page() {
   var keys = shortcuts.Listener()

@@ -29,6 +29,8 @@ pub live survey = judge.survey(@layout)
 pub live is_solved = @play.is_solved()
 
 pub fn act(change: fn(edit Play)) {
+  claim if @play.layout != old @play.layout { save called }
+
   before = copy @play.layout
   change(edit @play)
   if @play.layout != before { save() }
@@ -37,11 +39,15 @@ pub fn act(change: fn(edit Play)) {
 pub fn run(action: Action) { act(it => commands.apply(edit it, action)) }
 
 pub fn take_hint() {
+  claim save called
+
   @hints = @hints.next()
   save()
 }
 
 pub fn save() {
+  claim Progress.record called
+
   (puzzle, table, goal, used) = (@current, @play.layout, @play.challenge.goal, @hints)
   @saved.change(it => it.record(puzzle, table, goal, used))
 }

@@ -171,7 +171,7 @@ test "whatever is done, no card is lost, the table can be saved, and all of it c
 
   var saved = Progress()
   saved.record(:numbered(19), play.layout, play.challenge.goal, :unused)
-  expect saved.layout(:numbered(19), play.challenge.start)?.stacking == play.layout.stacking
+  expect saved.layout(:numbered(19), play.challenge.start) == play.layout
 
   play.cancel()
   while play.can_undo() { play.undo() }
