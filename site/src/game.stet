@@ -1,4 +1,4 @@
-// The page's state. Every change to the cards goes through `act`.
+// The page's state. Every move that's made in this tab goes through `act`.
 import router
 import storage
 import widgets/toasts
