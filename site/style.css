@@ -67,6 +67,10 @@ html {
   text-wrap: balance;
 }
 
+.request span {
+  white-space: nowrap;
+}
+
 .tools h2 {
   display: none;
 }

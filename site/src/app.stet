@@ -5,7 +5,7 @@ import ./game
 import ./play/commands { keys_for }
 import ./play/progress { Progress }
 import ./views/coach { Coach }
-import ./views/goal { Goal }
+import ./views/goal { Goal, Request }
 import ./views/hand { Hand }
 import ./views/masthead { Masthead }
 import ./views/table { Table }
@@ -13,7 +13,6 @@ import ./views/tools { CardTools, HistoryTools }
 import ./views/tucks { Tucks }
 import ./views/verdict { Verdict }
 import ./views/victory { Victory }
-import ./wording
 
 const config = site.Config { base: "./" }
 
@@ -32,8 +31,8 @@ view Page() {
   >
     <Masthead/>
     <section class="brief" aria-label="The challenge">
-      <p class="request">"Show exactly {wording.goal(@goal)}."</p>
-      <Goal goal={@goal} visible={game.survey.visible()}/>
+      <Request goal={@goal}/>
+      <Goal goal={@goal} survey={game.survey}/>
       <Verdict/>
     </section>
     <div class="stage"><Table/></div>

@@ -12,6 +12,20 @@ test "the page opens on the first challenge, with its cards in a fan" {
   expect tab.count(css(".face")) == 5 and tab.count(css(".face .pip")) == 6 + 1 + 3 + 2 + 4
 }
 
+test "a request starts with a suit that's wanted" {
+  tab = open_tab("/?challenge=2")
+  expect tab.is_visible("Show exactly 3 diamonds, 2 spades, no hearts and no clubs.")
+}
+
+test "a number stays on the same line as its suit" {
+  tab = open_tab("/?challenge=19")
+  tab.resize(each(320, 900, 1280), 800)
+  expect tab.texts(css(".request span"))[1..4] == ["4 hearts,", "4 clubs,", "4 diamonds"]
+  pieces = tab.bounding_boxes(css(".request span"))
+  one_line = tab.bounding_box(css(".request span", text: "and")).height
+  expect pieces.all(piece => piece.height.is_near(one_line, 1.0))
+}
+
 test "a layout is solved when the card is put down, and only while it stays right" {
   set_time_limit(2m)
   tab = open_tab("/")

@@ -37,11 +37,12 @@ test "a fresh deal has a link, which gives a friend the same challenge" {
   (_, some(seed)) = tab.address().cut_text("?challenge=sharp-") else panic("no seed")
   dealt = dealer.deal(:sharp, seed.to_int() else panic("no number")) else panic("no deal")
   copy_answer(tab, dealt)
+  expect tab.count(css(".star")) == 0
   tab.click("Dare a friend")
   expect (tab.copied() else "").ends_with(tab.address())
 
   friend = open_tab(tab.address(), browser: "friend")
-  expect friend.is_visible("Show exactly {wording.goal(dealt.goal)}.") and not is_solved(friend)
+  expect friend.is_visible(wording.request(dealt.goal).join(" ")) and not is_solved(friend)
   tab.click("Fresh deal")
   expect tab.address().contains("sharp-") and tab.address() != friend.address()
 }
@@ -76,9 +77,11 @@ test "the list shows what's solved, with a star if no hint was taken" {
   set_time_limit(2m)
   tab = open_tab("/")
   copy_answer(tab, campaign.numbered(1))
+  expect tab.texts(css(".star")) == ["This challenge has its star."]
   tab.click("Next challenge")
   tab.click("Hint")
   copy_answer(tab, campaign.numbered(2))
+  expect tab.texts(css(".star")) == ["No star, since you took a hint."]
   tab.click("Start over")
   tab.reload()
   tab.click("Challenge 2")
@@ -207,6 +210,8 @@ test "a star outlasts a later hint, and a move in a tab that was opened before i
   copy_answer(two, campaign.numbered(1))
   for key in ["3", "shift+down"] { one.press(key) }
   one.click("Hint")
+  one.click("Undo")
+  expect one.is_visible("This challenge has its star.")
   one.reload()
   one.click("Challenge 1")
   expect one.is_visible("1, solved without a hint")

@@ -1,5 +1,7 @@
 // The sentences that the page makes from its numbers.
+import ./play/hints { Hints }
 import ./play/play { Slip }
+import ./play/progress { Medal }
 import ./play/puzzle { Puzzle }
 import ./rules/cards { Card, Suit }
 import ./rules/dealer { Style }
@@ -42,12 +44,18 @@ pub fn stacking(answer: Layout) -> Text {
   if tucks.is_empty() { order } else { "{order} Then slip the {names[top]} under {listed(tucks)}." }
 }
 
-// Such as "3 hearts, 1 club, no diamonds and no spades".
-pub fn goal(counts: Counts) -> Text {
-  listed(Suit.all.map(suit => {
+// The request, in pieces that mustn't be broken across lines. It starts from the first suit that's
+// wanted, since "exactly no hearts" reads badly.
+pub fn request(counts: Counts) -> List<Text> {
+  first = Suit.all.find_where(suit => counts.get(suit) > 0)
+  amounts = List.filled_by(4, at => {
+    suit = Suit.all[((first else 0) + at) % 4]
     count = counts.get(suit)
     if count == 0 { "no {suit.name}" } else { count.with_noun(suit.singular, suit.name) }
-  }))
+  })
+
+  opening = if first is none { "Show" } else { "Show exactly" }
+  [opening, "{amounts[0]},", "{amounts[1]},", amounts[2], "and", "{amounts[3]}."]
 }
 
 pub fn listed(items: [Text]) -> Text {
@@ -55,9 +63,18 @@ pub fn listed(items: [Text]) -> Text {
   "{items[..items.size - 1].join(", ")} and {last}"
 }
 
-pub fn advice(wanted: Int, visible: Int) -> Text {
+pub fn advice(wanted: Int, visible: Int, has_partial: Bool) -> Text {
+  claim if has_partial or visible != wanted { result != "right" }
+
   if visible > wanted { return "hide {visible - wanted}" }
-  if visible < wanted { "show {wanted - visible}" } else { "right" }
+  if visible < wanted { return "show {wanted - visible}" }
+  if has_partial { "not whole" } else { "right" }
+}
+
+// A damaged save can lose a star without any hint.
+pub fn star(medal: Medal, hints: Hints) -> Str {
+  if medal == :unaided { return "This challenge has its star." }
+  if hints == :unused { "This challenge has no star." } else { "No star, since you took a hint." }
 }
 
 // What keeps a layout from counting, if anything does.
@@ -81,5 +98,20 @@ pub fn slip(slip: Slip, hand: [Card]) -> Text {
   "The {hand[slip.card].short_name()} also had to go {way} {others}."
 }
 
-expect goal(Counts { hearts: 3, clubs: 1 }) == "3 hearts, 1 club, no diamonds and no spades"
-expect [advice(3, 5), advice(3, 2), advice(0, 0)] == ["hide 2", "show 1", "right"]
+test "a request never asks for exactly none" {
+  (counts, sentence) = each(
+    (Counts { hearts: 3, clubs: 1 }, "Show exactly 3 hearts, 1 club, no diamonds and no spades."),
+    (Counts { hearts: 1, spades: 2 }, "Show exactly 1 heart, no clubs, no diamonds and 2 spades."),
+    (Counts { spades: 1 }, "Show exactly 1 spade, no hearts, no clubs and no diamonds."),
+    (Counts {}, "Show no hearts, no clubs, no diamonds and no spades."),
+  )
+
+  expect request(counts).join(" ") == sentence
+}
+
+test advice {
+  3, 5, false => "hide 2"
+  3, 2, true  => "show 1"
+  0, 0, false => "right"
+  0, 0, true  => "not whole"
+}

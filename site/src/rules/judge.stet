@@ -123,6 +123,11 @@ pub fn Survey.visible(self) -> Counts {
 fn Survey.visible_in(self, suit: Suit) -> Int { @findings.sum(found => found.visible(suit)) }
 
 pub fn Survey.partial_count(self) -> Int { @findings.sum(found => found.count(:partial)) }
+
+pub fn Survey.has_partial(self, suit: Suit) -> Bool {
+  @findings.any(found => found.card.suit == suit and found.sights.has(:partial))
+}
+
 pub fn Survey.off_mat_count(self) -> Int { @findings.count(found => not found.is_on_mat) }
 
 // Whether the layout counts at all, whatever the goal.

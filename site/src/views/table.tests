@@ -13,8 +13,8 @@ const on_the_three = Point { x: -26, y: -52 }
 test "partly covered pips are ringed, and aren't counted" {
   tab = open_tab("/")
   expect in_sight(tab) == "1 0 0 4"
-  expect tab.texts(css(".advice")) == ["show 2", "show 1", "right", "hide 4"]
-  expect tab.count(css(".met")) == 1 and tab.count(css(".met.diamonds")) == 1
+  expect tab.texts(css(".advice")) == ["show 2", "show 1", "not whole", "hide 4"]
+  expect tab.count(css(".met")) == 0
   expect status(tab) == "3 pips are partly covered."
 
   // These are the 6♥'s middle left pip, and the top pips of the 3♦ and the 2♠.
@@ -22,6 +22,14 @@ test "partly covered pips are ringed, and aren't counted" {
   for spot in ["-49.36 11.09", "0.00 -44.00", "30.82 -38.29"] {
     expect tab.count(css(".partial[transform^='translate({spot})']")) == 1
   }
+}
+
+// With the 3♦ out of the way, the A♣ shows whole.
+test "a suit is right once its count is met and all of its pips are whole" {
+  tab = open_tab("/")
+  for key in ["3", "b", "shift+down"] { tab.press(key) }
+  expect tab.texts(css(".advice")) == ["show 2", "right", "not whole", "hide 4"]
+  expect tab.count(css(".met")) == 1 and tab.count(css(".met.clubs")) == 1
 }
 
 test "the counts follow a card while it's dragged" {

@@ -16,3 +16,21 @@
 .primary {
   font-weight: 700;
 }
+
+.star {
+  flex-basis: 100%;
+  display: flex;
+  align-items: center;
+  justify-content: center;
+  gap: 0.4em;
+  margin: 0;
+  color: var(--muted-foreground);
+}
+
+.earned {
+  color: var(--gold);
+}
+
+.earned :global(svg) {
+  fill: currentColor;
+}

@@ -4,12 +4,20 @@ import icons { Icon }
 import widgets/toasts
 import ../game
 import ../rules/campaign { last_number }
+import ../wording
 
 pub view Victory() {
   live has_next = game.current is :numbered(number) and number < last_number
 
   <div class="victory">
-    <button class="primary" autofocus on.click={game.go_on()}>
+    if game.current is :numbered(_) {
+      medal = game.progress.medal(game.current)
+      <p id="star" class="star" class.earned={medal == :unaided}>
+        <Icon name={icons.star}/>
+        {wording.star(medal, game.hints)}
+      </p>
+    }
+    <button class="primary" autofocus aria-describedby="star" on.click={game.go_on()}>
       if @has_next { "Next challenge" } else { "Fresh deal" }
       <Icon name={icons.arrow_right}/>
     </button>
