@@ -29,10 +29,10 @@ html {
   --slot-width: min(2.7rem, 12vw);
   --slots-per-row: 6;
   --verdict-height: 1.4rem;
-  --victory-area: victory;
+  --under-mat: under-mat;
 
   display: grid;
-  grid-template: "masthead" "brief" "stage" "victory" "tools" "coach" 1fr / minmax(0, 36rem);
+  grid-template: "masthead" "brief" "stage" "under-mat" "tools" "coach" 1fr / minmax(0, 36rem);
   justify-content: center;
   gap: 0.4rem;
   min-height: 100dvh;
@@ -86,7 +86,7 @@ html {
 @media (min-width: 46rem) and (orientation: landscape) {
   .game {
     --verdict-height: 2.2rem;
-    --victory-area: coach;
+    --under-mat: coach;
     --tally-columns: 2;
     --tally-size: clamp(1.7rem, 5.5vh, 2.8rem);
     --slot-width: clamp(2.7rem, min(5vw, 9vh), 4.4rem);

@@ -12,9 +12,25 @@
   margin: 0;
 }
 
-.coach svg {
-  display: block;
-  width: clamp(8rem, 100dvh - 35rem, 100%);
-  max-width: 14rem;
-  margin: 0 auto 0.4rem;
+/* On a phone, the answer comes straight after the mat, with its steps beside it. */
+.answer {
+  grid-area: var(--under-mat);
+  display: grid;
+  grid-template-columns: min(10rem, 42vw) 1fr;
+  align-items: center;
+  gap: 0.4rem 0.6rem;
+  padding: 0;
+  border: 0;
+}
+
+@media (min-width: 46rem) and (orientation: landscape) {
+  .answer {
+    grid-template-columns: 1fr;
+  }
+
+  .answer svg {
+    width: clamp(8rem, 100dvh - 36rem, 100%);
+    max-width: 14rem;
+    margin-inline: auto;
+  }
 }

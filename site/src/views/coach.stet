@@ -8,7 +8,7 @@ pub view Coach() {
   live answer = game.play.challenge.answer
   live edge = mat_radius + 4.0
 
-  <aside id="coach" class="coach" aria-live="polite">
+  <aside id="coach" class="coach" class.answer={game.hints == :picture} aria-live="polite">
     match game.hints {
       :unused => <p>{wording.tip(game.current)}</p>
       :counts => <p>"Each of your cards now says how many of its pips show in one answer."</p>

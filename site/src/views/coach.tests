@@ -32,3 +32,26 @@ test "hints don't carry over to another challenge" {
   tab.click(css(".tile", text: "2"))
   expect tab.count(css(".aim")) == 0 and tab.is_enabled("Hint")
 }
+
+test "the aims cover no card, and a hint moves no button" {
+  (width, height) = each((320, 640), (1280, 800))
+  tab = open_tab("/?challenge=22")
+  tab.resize(width, height)
+  depth = tab.bounding_box("Undo").y - tab.bounding_box(css(".hand")).y
+  tab.click("Hint")
+  expect (tab.bounding_box("Undo").y - tab.bounding_box(css(".hand")).y).is_near(depth, 0.5)
+  (aims, cards) = (tab.bounding_boxes(css(".aim")), tab.bounding_boxes(css(".slot button")))
+  expect aims.size == 6 and aims.all(aim => not cards.any(card => card.overlaps(aim)))
+}
+
+test "on a phone, the answer is between the mat and the tools, and in view with the mat" {
+  (width, height) = each((320, 640), (390, 740))
+  tab = open_tab("/?challenge=22")
+  tab.resize(width, height)
+  tab.click("Hint")
+  tab.click("Answer")
+  (mat, answer) = (tab.bounding_box(css(".table")), tab.bounding_box(role(:img, "One answer")))
+  expect 0.0 <= answer.y - (mat.y + mat.height) <= 30.0
+  expect answer.y + answer.height <= tab.bounding_box(css(".hand")).y
+  expect mat.y >= 0.0 and answer.y + answer.height <= F64(height)
+}

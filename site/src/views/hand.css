@@ -7,11 +7,10 @@
   margin-inline: auto;
 }
 
+/* The last row is kept free for the aim, so that taking a hint doesn't move the buttons below. */
 .slot {
-  position: relative;
   display: grid;
-  grid-template-columns: minmax(0, 1fr);
-  gap: 0.2rem;
+  grid-template: auto auto 1rem / minmax(0, 1fr);
   width: var(--slot-width);
   text-align: center;
   white-space: nowrap;
@@ -47,6 +46,7 @@
 }
 
 .showing {
+  margin-top: 0.2rem;
   color: var(--muted-foreground);
   font-size: 0.78rem;
   font-variant-numeric: tabular-nums;
@@ -57,14 +57,11 @@
   font-weight: 700;
 }
 
-/* This lies on the card, so that taking a hint doesn't move the buttons below. */
 .aim {
-  position: absolute;
-  inset: auto 0 1.35rem;
-  pointer-events: none;
-  font-size: 0.72rem;
   border-radius: 1em;
   background: var(--hint);
   color: #06242e;
+  font-size: 0.72rem;
   font-weight: 600;
+  line-height: 1rem;
 }

@@ -17,13 +17,25 @@
 }
 
 .target {
-  fill: none;
-  stroke: #19b4e0;
-  stroke-width: 0.35;
   pointer-events: none;
 }
 
-.target path {
-  fill: rgb(25 180 224 / 0.1);
-  stroke-width: 0.8;
+.halo {
+  fill: rgb(25 180 224 / 0.3);
+  stroke: #06242e;
+  stroke-width: 2.4;
+}
+
+.place {
+  fill: none;
+  stroke: var(--hint);
+  stroke-width: 1.4;
+}
+
+.dot {
+  fill: #075a78;
+  stroke: white;
+  stroke-width: 1.2;
+  paint-order: stroke;
+  transform: scale(0.4);
 }

@@ -29,10 +29,14 @@ pub view Faults(layout: Layout, survey: Survey) {
   }
 }
 
-// Where a card could go. Its pips are there to show which way up it is.
+// Where a card could go. Its pips are there to show which way up it is, and are small and solid so
+// that they can't be taken for rings.
 pub view Target(card: Card, pose: Pose) {
   <g class="target" transform={placement(pose)}>
-    <path d={card_path()}/>
-    for at, pip in card.pips() key at { <Pip suit={card.suit} pose={pip}/> }
+    <path class="halo" d={card_path()}/>
+    <path class="place" d={card_path()}/>
+    for at, pip in card.pips() key at {
+      <g transform={placement(pip)}><Pip class="dot" suit={card.suit} pose={Pose {}}/></g>
+    }
   </g>
 }

@@ -1,6 +1,6 @@
 .victory {
   z-index: 1;
-  grid-area: var(--victory-area);
+  grid-area: var(--under-mat);
   align-self: start;
   margin-bottom: 0.4rem;
   display: flex;
