@@ -16,8 +16,8 @@ import ./views/victory { Victory }
 
 const config = site.Config { base: "./" }
 
-// Only `save` writes to storage, and it mustn't start afresh from a new Progress.
-claim never uses Storage.set except [game.save]
+// Only these two write to storage, and they mustn't start afresh from a new Progress.
+claim never uses Storage.set except [game.save, game.set_aside]
 claim never uses Progress.new except [game.saved]
 
 view Page() {

@@ -52,6 +52,17 @@ pub fn save() {
   @saved.change(it => it.record(puzzle, table, goal, used))
 }
 
+task report_lost_save {
+  run while @saved.is_unreadable
+
+  toasts.show("Your saved progress couldn't be read, so it starts afresh.", :warning, 0s)
+  set_aside()
+}
+
+// Any real change moves a slot's unreadable text to another key, so the next visit has nothing to
+// report.
+pub fn set_aside() { @saved.change(it => it.resume_at(:numbered(1))) }
+
 // A tab that fell behind would save its old layout over the newer one.
 fn catch_up() {
   (newest, puzzle) = (@progress, @current)

@@ -1,5 +1,5 @@
 import random
-import test_tabs { BrowserTab, css, open_blank_tab, open_tab, role }
+import test_tabs { BrowserTab, css, open_blank_tab, open_tab, role, wait }
 import ./hands { copy_answer, hold, is_solved, lies_at, table_of }
 import ./rules/dealer
 import ./rules/geometry { Point, Pose }
@@ -109,6 +109,21 @@ test "stars, hints and cards that were saved before are still read" {
   expect ["1, solved without a hint", "2, solved", "3, not solved"].all(it => tab.is_visible(it))
 }
 
+const lost_save = "Your saved progress couldn't be read, so it starts afresh."
+
+test "a save that can't be read at all is reported once, and its text is kept" {
+  (damaged, is_open) = (each(`{"attempts":{"1":{"car`, "[]", ""), each(false, true))
+  tab = if is_open { open_tab("/") } else { open_blank_tab() }
+  expect not tab.is_visible(lost_save)
+  tab.store(:local, "only-these-pips", damaged)
+  if not is_open { tab.visit("/") }
+  wait(1m)
+  expect tab.count(css(".toast")) == 1 and tab.is_visible(lost_save)
+  tab.reload()
+  expect not tab.is_visible(lost_save)
+  expect tab.stored(:local, "only-these-pips.unread") == damaged
+}
+
 test "one damaged card in the save costs no star" {
   tab = open_blank_tab()
   first = `"1":{"cards":[],"hints":"unused","medal":"unaided"}`
@@ -117,6 +132,7 @@ test "one damaged card in the save costs no star" {
   tab.visit("/?challenge=7")
   for key in ["3", "shift+down"] { tab.press(key) }
   expect (tab.stored(:local, "only-these-pips.replaced") else "").contains(second)
+  expect not tab.is_visible(lost_save)
   tab.reload()
   tab.click("Challenge 7")
   expect ["1, solved without a hint", "2, solved", "3, not solved"].all(it => tab.is_visible(it))

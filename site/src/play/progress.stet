@@ -106,6 +106,12 @@ pub fn Progress.record(edit self, puzzle: Puzzle, layout: Layout, goal: Counts, 
   @last_played = id
 }
 
+pub fn Progress.resume_at(edit self, puzzle: Puzzle) {
+  claim identical(@attempts, old @attempts)
+
+  @last_played = puzzle.id()
+}
+
 fn is_deal(id: Text) -> Bool { id.has('-') }
 
 fn earned(hints: Hints, is_solved: Bool) -> Medal {
