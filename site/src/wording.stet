@@ -7,6 +7,7 @@ import ./rules/cards { Card, Suit }
 import ./rules/dealer { Style }
 import ./rules/judge { Counts, Survey }
 import ./rules/layout { Layout }
+import ./rules/order { bottom_up, tucks_after }
 
 pub table chapter_title(style: Style) -> Str {
   :gentle  => "First hands"
@@ -35,13 +36,17 @@ pub fn tip(puzzle: Puzzle) -> Text {
   }
 }
 
-// How an answer is stacked. Its cards are in order from the bottom, but for the top one's tucks.
+// How to stack an answer.
 pub fn stacking(answer: Layout) -> Text {
   names = answer.cards.map(card => card.short_name())
-  order = "From the bottom up: {names.join(", ")}."
-  top = answer.size() - 1
-  tucks = answer.cards_over(top).map(other => "the {names[other]}")
-  if tucks.is_empty() { order } else { "{order} Then slip the {names[top]} under {listed(tucks)}." }
+  order = bottom_up(answer)
+  var steps = "From the bottom up: {order.map(card => names[card]).join(", ")}."
+  for tuck in tucks_after(answer, order) {
+    others = listed(tuck.under.map(other => "the {names[other]}"))
+    steps.add(" Then slip the {names[tuck.card]} under {others}.")
+  }
+
+  steps
 }
 
 // The request, in pieces that mustn't be broken across lines. It starts from the first suit that's

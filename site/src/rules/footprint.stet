@@ -51,10 +51,19 @@ pub fn corner_centers(pose: Pose) -> List<Point> {
 // Whether some spot has all of these cards over it.
 pub fn share_ground(cards: [Footprint]) -> Bool {
   viewer = cards.first()?.pose else return false
+  common_ground(cards, viewer).area() > nothing
+}
 
+// The same, for a spot that has none of the covers over it.
+pub fn share_open_ground(cards: [Footprint], covers: [Footprint]) -> Bool {
+  viewer = cards.first()?.pose else return false
+  area_showing(common_ground(cards, viewer), viewer, covers) > nothing
+}
+
+fn common_ground(cards: [Footprint], viewer: Pose) -> Polygon {
   // This square is large enough to hold the first card, and each side cuts a little more from it.
   square = Polygon { corners: List.filled_by(4, at => direction(F64(at) * 90.0) * 200.0) }
-  square.within(cards.flat_map(card => card.sides_from(viewer))).area() > nothing
+  square.within(cards.flat_map(card => card.sides_from(viewer)))
 }
 
 pub type Sight = visible | partial | hidden
@@ -77,10 +86,10 @@ pub fn sight(suit: Suit, pip: Pose, covers: [Footprint]) -> Sight {
   if showing >= whole.area() - nothing { :visible } else { :partial }
 }
 
-fn area_showing(outline: Polygon, pip: Pose, covers: [Footprint]) -> F64 {
+fn area_showing(outline: Polygon, viewer: Pose, covers: [Footprint]) -> F64 {
   var pieces: List<Polygon> = [outline]
   for cover in covers {
-    sides = cover.sides_from(pip)
+    sides = cover.sides_from(viewer)
     pieces = pieces.flat_map(piece => piece.without(sides))
   }
 

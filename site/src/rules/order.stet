@@ -1,0 +1,46 @@
+// Puts cards in order from the bottom up, as nearly as a weave allows.
+import ./footprint { Footprint, share_open_ground }
+import ./layout { Layout }
+
+// Each is the card that lies on the fewest of those that are left. An overlap that's in sight
+// counts for most, and one that's hidden for more than a pair that don't touch.
+pub fn bottom_up(layout: Layout) -> List<Int> {
+  var order = List<Int>(), left = layout.positions()
+  while left.min_by(card => weight_on(layout, card, left)) is some(lowest) {
+    order.push(lowest)
+    left.retain(card => card != lowest)
+  }
+
+  order
+}
+
+fn weight_on(layout: Layout, card: Int, others: [Int]) -> (Int, Int, Int) {
+  under = others.filter(other => layout.is_over(card, other))
+  touched = under.filter(other => layout.are_touching(card, other))
+  (touched.count(other => is_seen_on(layout, card, other)), touched.size, under.size)
+}
+
+// Whether there's a spot where this card shows, and has the other beneath it.
+fn is_seen_on(layout: Layout, card: Int, other: Int) -> Bool {
+  share_open_ground(
+    [card, other].map(at => Footprint { pose: layout.poses[at] }),
+    layout.cards_over(card).map(at => Footprint { pose: layout.poses[at] }),
+  )
+}
+
+// A card that has to be slipped under some of those that were laid before it.
+pub data Tuck { card: Int, under: List<Int> }
+
+// What's left to do once the cards are stacked in this order. Going from the bottom up, a card is
+// only ever tucked among cards that are already right, so any others that it has to pass are right
+// too.
+pub fn tucks_after(layout: Layout, order: [Int]) -> List<Tuck> {
+  var tucks = List<Tuck>()
+  for at, card in order {
+    under =
+      order[..at].filter(other => layout.is_over(other, card) and layout.are_touching(card, other))
+    if not under.is_empty() { tucks.push(Tuck { card, under }) }
+  }
+
+  tucks
+}
