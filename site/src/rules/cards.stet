@@ -13,6 +13,10 @@ pub type Rank = Int where 1 <= it <= 10
 
 pub data Card { rank: Rank, suit: Suit }
 
+// Suit by suit, from the ace up.
+pub const deck: List<Card> =
+  List.filled_by(40, at => Card { rank: at % 10 + 1, suit: Suit.all[at / 10] })
+
 // What's printed in the card's corner.
 pub fn Card.index(self) -> Text {
   if @rank == 1 { "A" } else { "{@rank}" }

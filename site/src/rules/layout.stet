@@ -78,12 +78,32 @@ pub fn Layout.rearranged(self, take poses: List<Pose>, take stacking: Stacking) 
 
   claim (result is not none) == (poses.size == @size() and can_lie(poses, stacking, @allows_tucks))
 
-  if poses.size != @size() { return none }
-  for card in 0..poses.size {
-    if find_knot(stacking, poses, @allows_tucks, card) is not none { return none }
+  Layout.checked(@cards, poses, stacking, @allows_tucks)
+}
+
+// It's none if the cards couldn't lie like that.
+pub fn Layout.checked(
+  take cards: List<Card>,
+  take poses: List<Pose>,
+  take stacking: Stacking,
+  allows_tucks: Bool,
+) -> Layout? {
+  claim if result is some(layout) {
+    layout.cards == cards
+      and layout.allows_tucks == allows_tucks
+      and identical(layout.poses, poses)
+      and identical(layout.stacking, stacking)
   }
 
-  Layout { ..copy self, poses, stacking }
+  claim (result is not none)
+    == (poses.size == cards.size and can_lie(poses, stacking, allows_tucks))
+
+  if poses.size != cards.size { return none }
+  for card in 0..poses.size {
+    if find_knot(stacking, poses, allows_tucks, card) is not none { return none }
+  }
+
+  Layout { cards, poses, stacking, allows_tucks }
 }
 
 pub fn Layout.size(self) -> Size { @cards.size }

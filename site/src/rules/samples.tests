@@ -1,18 +1,32 @@
 // Layouts that several files' tests start from.
 import random
-import ./cards { Card, Suit }
+import ./cards { Card, deck }
 import ./geometry { Pose, direction }
 import ./layout { Layout }
+
+pub fn card_named(name: Str) -> Card {
+  deck.first_where(card => card.short_name() == name) else panic("there's no {name}")
+}
+
+// Upright cards from the bottom up, each so many millimeters right of the mat's middle.
+pub fn upright(cards: [(Str, F64)]) -> Layout {
+  Layout(cards.map(((name, _)) => card_named(name)), cards.map(((_, x)) => Pose.at(x, 0)), false)
+}
+
+// As it comes, this is fair, and shows 3 hearts and 1 club.
+pub fn draft_a(six: F64 = -16.0, ace: F64 = 16.0) -> Layout {
+  upright([("2♠", 16.0), ("4♠", 16.0), ("3♦", 16.0), ("6♥", six), ("A♣", ace)])
+}
 
 // Five or six cards round the middle of the mat, tucked at random. Many of these are woven.
 pub fn tangle(seed: Int) -> Layout {
   var rng = random.new(seed)
   size: Size = if rng.chance(0.5) { 5 } else { 6 }
-  deck = List.filled_by(40, at => Card { rank: at % 10 + 1, suit: Suit.all[at / 10] })
   var poses = List<Pose>()
   for at in 0..size {
     bearing = F64(at) * 90.0 + rng.float() * 30.0
-    center = direction(bearing) * (if at < 4 { 36.0 + rng.float() * 8.0 } else { rng.float() * 50.0 })
+    center =
+      direction(bearing) * (if at < 4 { 36.0 + rng.float() * 8.0 } else { rng.float() * 50.0 })
     poses.push(Pose { center }.spun(bearing + rng.float() * 40.0 - 20.0))
   }
 

@@ -12,6 +12,22 @@ pub fn Stacking.new() -> Stacking {
   Stacking {}
 }
 
+// Asks about each pair once, with the later card first.
+pub fn Stacking.from(size: Size, is_over: pure fn(Int, Int) -> Bool) -> Stacking {
+  claim every later in 0..size, earlier in 0..later {
+    result.is_over(later, earlier) == is_over(later, earlier)
+  }
+
+  var stacking = Stacking()
+  for later in 0..size {
+    for earlier in 0..later {
+      if not is_over(later, earlier) { stacking.put_over(earlier, later) }
+    }
+  }
+
+  stacking
+}
+
 pub fn Stacking.is_over(self, upper: Int, lower: Int) -> Bool {
   if upper > lower { return not @swapped.has((lower, upper)) }
   upper < lower and @swapped.has((upper, lower))
