@@ -80,8 +80,8 @@ pub fn deal(style: Style) { go_to(:dealt(style, Random.below(seed_count))) }
 pub fn go_on() {
   if @current is :numbered(number) and Number.of(number + 1) is some(next) {
     go_to(:numbered(next))
-  } else {
-    deal(@current.style())
+  } else if @current.style() is some(style) {
+    deal(style)
   }
 }
 

@@ -44,6 +44,16 @@ pub fn in_sight(tab: BrowserTab) -> Text {
   tab.texts(css(".seen")).map(text => text.replace(" in sight", "")).join(" ")
 }
 
+pub fn request(tab: BrowserTab) -> Text { tab.texts(css(".request")).join("") }
+
+pub fn hand_of(tab: BrowserTab) -> Text {
+  List
+    .filled_by(tab.count(css(".slot")), at => {
+      tab.name_of(css(".slot:nth-child({at + 1}) button"))
+    })
+    .join(", ")
+}
+
 pub fn status(tab: BrowserTab) -> Text { tab.texts(css(".verdict")).join("") }
 
 // Puts a card at a pose by its knobs, and on top of the others.

@@ -28,11 +28,15 @@ pub fn tip(puzzle: Puzzle) -> Text {
     (:numbered(1), _) =>
       "Every card has to stay on the mat. To be rid of one, hide it under another."
     (:numbered(2), _) => "Select a card and drag one of its round knobs to spin it."
-    (_, :gentle) => "The top card always shows all of its pips, so choose that one first."
-    (_, :sharp) => "A slanting edge or a corner can take one pip from a row, and leave the next."
-    (_, :crowded) => "You may now tuck a card between two others, without disturbing the rest."
-    (_, :woven) => "Whichever card is on top shows too much, so none can be. Set four round a hole,"
-      + " each over the next, and tuck in the last like the flap of a box."
+    (_, some(:gentle)) => "The top card always shows all of its pips, so choose that one first."
+    (_, some(:sharp)) =>
+      "A slanting edge or a corner can take one pip from a row, and leave the next."
+    (_, some(:crowded)) =>
+      "You may now tuck a card between two others, without disturbing the rest."
+    (_, some(:woven)) =>
+      "Whichever card is on top shows too much, so none can be. Set four round a hole,"
+        + " each over the next, and tuck in the last like the flap of a box."
+    (_, none) => "A player made this one. It has an answer, and any layout that solves it wins."
   }
 }
 

@@ -9,7 +9,8 @@ import ../rules/stacking { Stacking }
 import ./hints { Hints }
 import ./puzzle { Puzzle }
 
-// There's no end to the fresh deals, and every move writes the whole save.
+// There's no end to the fresh deals, and every move writes the whole save. Homemade challenges
+// count as deals.
 const deals_kept = 50
 
 // These are in order, from the worst to the best.
@@ -146,7 +147,11 @@ fn numbered_puzzles() -> List<Puzzle> { List.filled_by(last_number, at => Puzzle
 
 // The puzzle that was left unfinished, or else the first that's still to do.
 pub fn Progress.where_to_resume(self) -> Puzzle {
-  if Puzzle.from_id(@last_played) is some(last) and @medal(last) == :unsolved { return last }
+  if Puzzle.from_id(@last_played) is some(last) and @medal(last) == :unsolved {
+    // Any code makes an id, so a damaged one has to be passed over here.
+    if last is not :homemade(_) or last.challenge() is not none { return last }
+  }
+
   numbered_puzzles().first_where(puzzle => @medal(puzzle) == :unsolved) else :numbered(last_number)
 }
 

@@ -1,5 +1,7 @@
 import random
 import ../rules/campaign
+import ../rules/code
+import ../rules/samples { draft_a }
 
 fn answer(number: campaign.Number) -> Layout { campaign.numbered(number).answer }
 fn goal(number: Number) -> Counts { campaign.numbered(number).goal }
@@ -112,4 +114,12 @@ test "whatever becomes of one part of a save, the rest is still read" (
   expect part == :medal or after.medal(:numbered(2)) == :helped
   expect part == :hints or after.hints(:numbered(2)) == :counts
   expect part.path.contains("cards") or after.layout(:numbered(2), answer(2)) == answer(2)
+}
+
+test "a homemade challenge is resumed, unless its code has been damaged" {
+  whole = code.write(draft_a())
+  (written, is_resumed) = each((whole, true), (whole + "A", false))
+  var progress = Progress()
+  progress.record(:homemade(written), draft_a(), unmet, :unused)
+  expect progress.where_to_resume() == if is_resumed { :homemade(written) } else { :numbered(1) }
 }

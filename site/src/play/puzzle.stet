@@ -1,22 +1,26 @@
 // Which challenge is meant, and how an address names it.
 import ../rules/campaign { Number }
 import ../rules/challenge { Challenge }
+import ../rules/code
 import ../rules/dealer { Style }
 
 pub type Seed = Int where 0 <= it < seed_count
 pub const seed_count = 1_000_000
 
-pub type Puzzle = numbered(Number) | dealt(Style, Seed)
+// A homemade challenge is known by the code of its maker's layout.
+pub type Puzzle = numbered(Number) | dealt(Style, Seed) | homemade(Text)
 
-// Such as "7" or "sharp-1234".
+// Such as "7", "sharp-1234" or "own-AUAB6AAG…".
 pub fn Puzzle.id(self) -> Text {
   match self {
     :numbered(number) => "{number}"
     :dealt(style, seed) => "{style.name}-{seed}"
+    :homemade(written) => "own-{written}"
   }
 }
 
 pub fn Puzzle.from_id(id: Str) -> Puzzle? {
+  if id.strip_prefix("own-") is some(written) { return :homemade(written) }
   (first, rest) = id.cut('-')
   seed = rest else return :numbered(try Number.of(try first.to_int()))
   :dealt(try Style.from_name(first), try Seed.of(try seed.to_int()))
@@ -26,13 +30,15 @@ pub fn Puzzle.challenge(self) -> Challenge? {
   match self {
     :numbered(number) => campaign.numbered(number)
     :dealt(style, seed) => dealer.deal(style, seed)
+    :homemade(written) => Challenge.from_answer(try code.read(written))
   }
 }
 
-pub fn Puzzle.style(self) -> Style {
+pub fn Puzzle.style(self) -> Style? {
   match self {
     :numbered(number) => campaign.style_of(number)
     :dealt(style, _) => style
+    :homemade(_) => none
   }
 }
 
@@ -40,6 +46,7 @@ pub fn Puzzle.title(self) -> Text {
   match self {
     :numbered(number) => "Challenge {number}"
     :dealt(_, seed) => "Deal {seed}"
+    :homemade(_) => "Homemade challenge"
   }
 }
 

@@ -78,7 +78,7 @@ pub fn Layout.rearranged(self, take poses: List<Pose>, take stacking: Stacking) 
 
   claim (result is not none) == (poses.size == @size() and can_lie(poses, stacking, @allows_tucks))
 
-  Layout.checked(@cards, poses, stacking, @allows_tucks)
+  Layout.checked(copy @cards, poses, stacking, @allows_tucks)
 }
 
 // It's none if the cards couldn't lie like that.

@@ -14,7 +14,9 @@ pub view Masthead() {
     <button class="current" aria-haspopup="dialog" on.click={@is_choosing = true}>
       <Icon name={icons.layout_grid}/>
       <span>{game.current.title()}</span>
-      <small aria-hidden="true">{wording.chapter_title(game.current.style())}</small>
+      if game.current.style() is some(style) {
+        <small aria-hidden="true">{wording.chapter_title(style)}</small>
+      }
     </button>
     <button
       class="icon"

@@ -17,11 +17,18 @@ pub view Victory() {
         {wording.star(medal, game.hints)}
       </p>
     }
-    <button class="primary" autofocus aria-describedby="star" on.click={game.go_on()}>
-      if @has_next { "Next challenge" } else { "Fresh deal" }
-      <Icon name={icons.arrow_right}/>
-    </button>
-    <button on.click={copy_link()}><Icon name={icons.link}/>"Dare a friend"</button>
+    if game.current is :homemade(_) {
+      <button class="primary" autofocus on.click={copy_link()}>
+        <Icon name={icons.link}/>
+        "Dare a friend"
+      </button>
+    } else {
+      <button class="primary" autofocus aria-describedby="star" on.click={game.go_on()}>
+        if @has_next { "Next challenge" } else { "Fresh deal" }
+        <Icon name={icons.arrow_right}/>
+      </button>
+      <button on.click={copy_link()}><Icon name={icons.link}/>"Dare a friend"</button>
+    }
   </div>
 }
 
