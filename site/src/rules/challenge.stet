@@ -24,20 +24,27 @@ pub type Challenge {
 pub fn Challenge.from_answer(take answer: Layout) -> Challenge? {
   claim if result is some(challenge) { identical(challenge.answer, answer) }
 
-  if not (5 <= answer.size() <= 6) { return none }
-  if answer.cards.any(card => answer.cards.count(other => other == card) > 1) { return none }
+  if not is_hand(answer.cards) { return none }
   goal = survey(answer).visible()
   if not solves(answer, goal) or not has_slack(answer) { return none }
-
-  // The hand is sorted, so that its order gives nothing away.
-  hand = answer.cards.sorted_by(card => (Int(card.suit), card.rank))
-  poses = List.filled_by(hand.size, card => fanned(card, hand.size))
-  start = Layout(hand, poses, answer.allows_tucks)
+  start = fan_of(answer)
   if solves(start, goal) { return none }
   Challenge { goal, start, answer }
 }
 
-// The cards start in a fan, as if they'd been held in a hand.
+pub fn is_hand(cards: [Card]) -> Bool {
+  5 <= cards.size <= 6 and cards.all(card => cards.count(other => other == card) == 1)
+}
+
+// The cards start in a fan, as if they'd been held in a hand. They're sorted, so that their order
+// gives nothing away.
+pub fn fan_of(layout: Layout) -> Layout {
+  claim is_permutation(result.cards, layout.cards) and result.allows_tucks == layout.allows_tucks
+
+  hand = layout.cards.sorted_by(card => (Int(card.suit), card.rank))
+  Layout(hand, List.filled_by(hand.size, card => fanned(card, hand.size)), layout.allows_tucks)
+}
+
 fn fanned(card: Int, hand_size: Int) -> Pose {
   degrees = (F64(card) / F64(hand_size - 1) - 0.5) * 84.0
   center = Point { y: 42 } + Point { y: -56 }.turned(degrees)

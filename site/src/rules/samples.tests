@@ -18,6 +18,18 @@ pub fn draft_a(six: F64 = -16.0, ace: F64 = 16.0) -> Layout {
   upright([("2♠", 16.0), ("4♠", 16.0), ("3♦", 16.0), ("6♥", six), ("A♣", ace)])
 }
 
+// Three aces are woven round a hole, which closes when they're 31.5 mm from the middle. Two more
+// cards lie right under the first.
+pub fn tight_weave(distance: F64) -> Layout {
+  poses = [0.0, 0.0, 0.0, 120.0, 240.0].map(degrees => {
+    Pose { center: direction(degrees) * distance, degrees }
+  })
+
+  var layout = Layout(["2♠", "A♠", "A♥", "A♣", "A♦"].map(card_named), poses, true)
+  layout.tuck(4, :down, 2)
+  layout
+}
+
 // Five or six cards round the middle of the mat, tucked at random. Many of these are woven.
 pub fn tangle(seed: Int) -> Layout {
   var rng = random.new(seed)
