@@ -1,6 +1,7 @@
 // Puts cards in order from the bottom up, as nearly as a weave allows.
 import ./footprint { Footprint, share_open_ground }
 import ./layout { Layout }
+import ./stacking { Stacking }
 
 // Each is the card that lies on the fewest of those that are left. An overlap that's in sight
 // counts for most, and one that's hidden for more than a pair that don't touch.
@@ -26,6 +27,24 @@ fn is_seen_on(layout: Layout, card: Int, other: Int) -> Bool {
     [card, other].map(at => Footprint { pose: layout.poses[at] }),
     layout.cards_over(card).map(at => Footprint { pose: layout.poses[at] }),
   )
+}
+
+// The same cards without leave to tuck. It's none if no plain stack would look the same.
+pub fn as_plain_stack(layout: Layout) -> Layout? {
+  claim if result is some(plain) {
+    plain.cards == layout.cards and identical(plain.poses, layout.poses) and not plain.allows_tucks
+  }
+
+  order = bottom_up(layout)
+  for tuck in tucks_after(layout, order) {
+    if tuck.under.any(other => is_seen_on(layout, other, tuck.card)) { return none }
+  }
+
+  stacking = Stacking.from(layout.size(), (upper, lower) => {
+    order.first_where(card => card == upper or card == lower) == lower
+  })
+
+  Layout.checked(layout.cards, layout.poses, stacking, false) else panic("an order has no loop")
 }
 
 // A card that has to be slipped under some of those that were laid before it.
