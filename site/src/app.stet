@@ -22,21 +22,26 @@ claim never uses Progress.new except [game.saved]
 
 view Page() {
   var keys = shortcuts.Listener()
-  live goal = game.play.challenge.goal
 
-  <title>"{game.current.title()} · Only These Pips"</title>
+  <title>"{game.title} · Only These Pips"</title>
   <main
     class="game dark"
     on.keydown={if @keys.press(event, keys_for(game.play)) is some(action) { game.run(action) }}
   >
     <Masthead/>
-    <section class="brief" aria-label="The challenge">
-      <Request goal={@goal}/>
-      <Goal goal={@goal} survey={game.survey}/>
-      <Verdict/>
-    </section>
+    if game.play.challenge is some(challenge) {
+      <section class="brief" aria-label="The challenge">
+        <Request goal={challenge.goal}/>
+        <Goal goal={challenge.goal} survey={game.survey}/>
+        <Verdict goal={challenge.goal}/>
+      </section>
+    } else {
+      <section class="brief drafting" aria-label="The draft">
+        <Request goal={game.survey.visible()}/>
+      </section>
+    }
     <div class="stage"><Table/></div>
-    if game.is_solved { <Victory/> }
+    if game.is_solved and game.current is some(puzzle) { <Victory puzzle={puzzle}/> }
     <section class="tools" aria-label="Cards and moves">
       <h2>"Your cards"</h2>
       <Hand/>
@@ -44,7 +49,11 @@ view Page() {
       if game.layout.allows_tucks { <Tucks/> }
       <HistoryTools/>
     </section>
-    if not game.is_solved { <Coach/> }
+    if not game.is_solved
+        and game.current is some(puzzle)
+        and game.play.challenge is some(challenge) {
+      <Coach puzzle={puzzle} answer={challenge.answer}/>
+    }
     <toasts.ToastList/>
   </main>
 }

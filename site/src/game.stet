@@ -1,4 +1,5 @@
 // The page's state. Every move that's made in this tab goes through `act`.
+import json
 import router
 import storage
 import widgets/toasts
@@ -8,10 +9,13 @@ import ./play/play { Play }
 import ./play/progress { Progress }
 import ./play/puzzle { Puzzle, seed_count }
 import ./rules/campaign { Number }
+import ./rules/code
 import ./rules/dealer { Style }
+import ./rules/draft
 import ./rules/judge
 
-pub var current = Puzzle.numbered(1)
+// It's none while the draft is open.
+pub var current: Puzzle? = :numbered(1)
 pub var play = Play(campaign.numbered(1))
 pub var hints = Hints.unused
 
@@ -22,10 +26,20 @@ live saved = storage.slot(
   on.outside_change: catch_up(),
 )
 
+// The draft has a slot of its own, so that it never touches the progress.
+live saved_draft =
+  storage.slot("only-these-pips-draft", "", from_text: read_draft, on.outside_change: catch_up())
+
+fn read_draft(text: Str) -> Text? {
+  written = try json.try_decode<Text>(text)
+  if draft.from_code(written) is none { none } else { written }
+}
+
 pub live progress = @saved.value
 
 pub live layout = @play.shown()
 pub live survey = judge.survey(@layout)
+pub live title = @current?.title() else "Your draft"
 pub live is_solved = @play.is_solved()
 
 pub fn act(change: fn(edit Play)) {
@@ -46,50 +60,73 @@ pub fn take_hint() {
 }
 
 pub fn save() {
-  claim Progress.record called
+  claim Progress.record called == (@current is not none and @play.challenge is not none)
 
-  (puzzle, table, goal, used) = (@current, @play.layout, @play.challenge.goal, @hints)
-  @saved.change(it => it.record(puzzle, table, goal, used))
+  (table, used) = (@play.layout, @hints)
+  if (@current, @play.challenge?.goal) is (some(puzzle), some(goal)) {
+    @saved.change(it => it.record(puzzle, table, goal, used))
+  } else {
+    @saved_draft.set(code.write(table))
+  }
 }
 
 task report_lost_save {
-  run while @saved.is_unreadable
+  run while @saved.is_unreadable or @saved_draft.is_unreadable
 
-  toasts.show("Your saved progress couldn't be read, so it starts afresh.", :warning, 0s)
+  if @saved.is_unreadable { report_loss("saved progress") }
+  if @saved_draft.is_unreadable { report_loss("draft") }
   set_aside()
+}
+
+fn report_loss(what: Str) {
+  toasts.show("Your {what} couldn't be read, so it starts afresh.", kind: :warning, duration: 0s)
 }
 
 // Any real change moves a slot's unreadable text to another key, so the next visit has nothing to
 // report.
-pub fn set_aside() { @saved.change(it => it.resume_at(:numbered(1))) }
+pub fn set_aside() {
+  if @saved.is_unreadable { @saved.change(it => it.resume_at(:numbered(1))) }
+  if @saved_draft.is_unreadable { @saved_draft.set(code.write(draft.first_draft())) }
+}
 
 // A tab that fell behind would save its old layout over the newer one.
 fn catch_up() {
-  (newest, puzzle) = (@progress, @current)
-  @hints = @hints.or_further(newest.hints(puzzle))
+  (newest, newest_draft) = (@progress, draft.from_code(@saved_draft.value))
+  if @current is some(puzzle) { @hints = @hints.or_further(newest.hints(puzzle)) }
+  open_puzzle = @current
   edit go = @play
-  if newest.layout(puzzle, go.challenge.start) is some(left) { go.catch_up(left) }
+  left = if go.challenge is some(challenge) {
+    newest.layout(open_puzzle else return, challenge.start)
+  } else {
+    newest_draft
+  }
+
+  if left is some(table) { go.catch_up(table) }
 }
 
 // The address says which challenge is open, so Back works, and a link can be sent to a friend.
 pub fn go_to(puzzle: Puzzle) { router.push("?challenge={puzzle.id()}") }
 
+pub fn go_to_draft() { router.push("?draft") }
+
 pub fn deal(style: Style) { go_to(:dealt(style, Random.below(seed_count))) }
 
 // After the last numbered challenge, the deals go on in the same style.
 pub fn go_on() {
-  if @current is :numbered(number) and Number.of(number + 1) is some(next) {
+  if @current is some(:numbered(number)) and Number.of(number + 1) is some(next) {
     go_to(:numbered(next))
-  } else if @current.style() is some(style) {
+  } else if @current?.style() is some(style) {
     deal(style)
   }
 }
 
 live requested_id = router.query("challenge")
+live wants_draft = router.query("draft") is not none
 
 task follow_address {
-  restart on @requested_id
+  restart on @requested_id, @wants_draft
 
+  if @wants_draft and @requested_id is none { return open_draft() }
   if @requested_id is some(id) {
     if Puzzle.from_id(id) is some(puzzle) and open(puzzle) { return }
     toasts.show("There's no such challenge, so here's another.", kind: :warning)
@@ -104,6 +141,12 @@ fn open(puzzle: Puzzle) -> Bool {
   @current = puzzle
   @hints = @progress.hints(puzzle)
   true
+}
+
+fn open_draft() {
+  @play = Play.drafting(draft.from_code(@saved_draft.value) else draft.first_draft())
+  @current = none
+  @hints = :unused
 }
 
 // A button that's let go in another window is never reported.

@@ -29,6 +29,9 @@ test "a link opens its cards in a fan, with hints from its layout, and a win lea
   expect (tab.copied() else "").ends_with(link_to(draft_a()))
   tab.click("Homemade challenge")
   expect tab.is_visible("0 of 24 solved. A star means without a hint.")
+  tab.click("Close")
+  tab.click("Make your own")
+  expect tab.address() == "/?draft"
 }
 
 test "a layout other than the maker's wins too" {

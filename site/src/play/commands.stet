@@ -2,7 +2,7 @@
 import widgets/shortcuts { Command, Keys }
 import ../rules/geometry { Point }
 import ../rules/layout { Way }
-import ./play { Play }
+import ./play { Play, Revision }
 
 pub type Action =
   | select(Int)
@@ -14,6 +14,7 @@ pub type Action =
   | undo
   | redo
   | start_over
+  | revise(Revision)
 
 pub fn apply(edit play: Play, action: Action) {
   match action {
@@ -26,6 +27,7 @@ pub fn apply(edit play: Play, action: Action) {
     :undo => play.undo()
     :redo => play.redo()
     :start_over => play.start_over()
+    :revise(revision) => play.revise(revision)
   }
 }
 

@@ -1,30 +1,29 @@
-// One go at a challenge: the layout so far, the card that's selected, and the way back.
+// One go at a challenge, or at making one: the layout so far, the card that's selected, and the way
+// back.
 import extra/undo
-import ../rules/challenge { Challenge }
+import ../rules/cards { Card }
+import ../rules/challenge { Challenge, is_hand }
+import ../rules/draft
 import ../rules/geometry { Point, Pose }
 import ../rules/judge { solves }
 import ../rules/layout { Layout, Way, has_passed, moves_only }
-import ../rules/stacking { Stacking }
 import ./grip { Grip, Hold, held_by_rim, knob_reach, spin_knobs, spun_in_place }
 
 // A card that had to pass others, unasked, because real cards can't go through each other.
 pub data Slip { card: Int, way: Way, past: List<Int> }
 
-// All that a move can change. The history keeps no more than this, so it can't bring back other
-// cards or other rules.
-data Arrangement { poses: List<Pose>, stacking: Stacking }
-
 // Changes that are undone all at once: small steps by one card, or moves in another tab.
 type Run = steps(card: Int) | elsewhere
 
 pub type Play {
-  pub readonly challenge: Challenge,
+  // A draft has none.
+  pub readonly challenge: Challenge?,
   // A card that's being held isn't moved here until it's let go.
   pub readonly layout: Layout,
   pub readonly selected: Int? = none,
   pub readonly last_slip: Slip? = none,
   grip: Grip? = none,
-  history: undo.History<Arrangement> = undo.History<Arrangement>.new(),
+  history: undo.History<Layout> = undo.History<Layout>.new(),
   run: Run? = none,
 }
   claim is_layout_for(@challenge, @layout)
@@ -32,17 +31,39 @@ pub type Play {
   claim if @selected is some(card) { 0 <= card < @layout.size() }
   claim if @grip is some(grip) { @selected == grip.card }
 
-// The layout has the challenge's own cards, and its leave to tuck.
-pub spec fn is_layout_for(challenge: Challenge, layout: Layout) -> Bool {
-  layout.cards == challenge.start.cards and layout.allows_tucks == challenge.start.allows_tucks
+// The layout has the challenge's own cards, and its leave to tuck. A draft can have any hand.
+pub fn is_layout_for(challenge: Challenge?, layout: Layout) -> Bool {
+  start = challenge?.start else return is_hand(layout.cards)
+  layout.cards == start.cards and layout.allows_tucks == start.allows_tucks
+}
+
+fn wins(challenge: Challenge?, layout: Layout) -> Bool {
+  challenge is some(set) and solves(layout, set.goal)
 }
 
 pub fn Play.new(take challenge: Challenge, take resumed: Layout? = none) -> Play {
   proved require if resumed is some(layout) { is_layout_for(challenge, layout) }
-  claim identical(result.challenge, challenge)
+  claim identical(result.challenge, some(challenge))
   claim identical(result.layout, resumed else challenge.start)
 
   Play { layout: resumed else challenge.start, challenge }
+}
+
+pub fn Play.drafting(take layout: Layout) -> Play {
+  proved require is_hand(layout.cards)
+  claim result.challenge is none and identical(result.layout, layout)
+
+  Play { layout, challenge: none }
+}
+
+pub fn Play.is_draft(self) -> Bool { @challenge is none }
+
+// How the cards lie before any move.
+pub fn Play.start(self) -> Layout { @challenge?.start else draft.fanned_out(@layout) }
+
+// Where a card comes to rest, if a move takes it to this pose.
+fn Play.resting(self, pose: Pose) -> Pose {
+  if @is_draft() { draft.settled(pose) } else { pose }
 }
 
 // What's on the table at this moment.
@@ -50,7 +71,7 @@ pub fn Play.shown(self) -> Layout {
   claim moves_only_selected(self, result)
 
   var shown = @layout
-  if @grip is some(grip) and grip.has_moved { shown.place(grip.card, grip.pose()) }
+  if @grip is some(grip) and grip.has_moved { shown.place(grip.card, @resting(grip.pose())) }
   shown
 }
 
@@ -61,7 +82,7 @@ spec fn moves_only_selected(before: Play, after: Layout) -> Bool {
 
 // A card stays selected while it's moved, until a move turns an unsolved layout into a solved one.
 spec fn keeps_selection(before: Play, after: Play) -> Bool {
-  goal = before.challenge.goal
+  goal = before.challenge?.goal else return after.selected == before.selected
   after.selected == before.selected
     or (solves(after.layout, goal) and not solves(before.layout, goal))
 }
@@ -71,13 +92,11 @@ pub fn Play.is_moving(self) -> Bool { @grip?.has_moved else false }
 
 // Sweeping a card past the right place doesn't count. It has to be put down there.
 pub fn Play.is_solved(self) -> Bool {
-  claim if result {
-    solves(@layout, @challenge.goal) and identical(@shown(), @layout)
-  }
+  spec is_met = @challenge is some(challenge) and solves(@layout, challenge.goal)
+  claim if result { is_met and identical(@shown(), @layout) }
+  claim if not @is_holding() { result == is_met }
 
-  claim if not @is_holding() { result == solves(@layout, @challenge.goal) }
-
-  not @is_moving() and solves(@layout, @challenge.goal)
+  not @is_moving() and wins(@challenge, @layout)
 }
 
 pub fn Play.select(edit self, card: Int?) {
@@ -174,7 +193,7 @@ pub fn Play.tuck(edit self, other: Int) {
   claim keeps_selection(old self, self)
 
   card = @free_card() else return
-  if not @layout.are_touching(card, other) { return }
+  if not (0 <= other < @layout.size()) or not @layout.are_touching(card, other) { return }
   way: Way = if @layout.is_over(card, other) { :down } else { :up }
   var next = @layout
   next.tuck(card, way, other)
@@ -198,7 +217,27 @@ fn both_slips(take earlier: Slip?, take later: Slip?) -> Slip? {
 pub fn Play.start_over(edit self) {
   @cancel()
   @selected = none
-  @commit(@challenge.start)
+  @commit(@start())
+}
+
+// What a maker can do to a draft's hand. A swap or a removal is of the selected card.
+pub type Revision = add(Card) | swap(Card) | remove | allow_tucks(Bool)
+
+pub fn Play.revise(edit self, revision: Revision) {
+  if not @is_draft() or @is_holding() { return }
+  next = revised(@layout, @selected, revision) else return
+  if revision == :remove { @selected = none }
+  @commit(next)
+  if revision is :add(_) { @selected = @layout.size() - 1 }
+}
+
+fn revised(layout: Layout, selected: Int?, revision: Revision) -> Layout? {
+  match revision {
+    :add(face) => draft.added(layout, face)
+    :swap(face) => draft.swapped(layout, try selected, face)
+    :remove => draft.removed(layout, try selected)
+    :allow_tucks(is_allowed) => draft.with_tucks(layout, is_allowed)
+  }
 }
 
 // Takes over a layout that was made in another tab. Undo brings this tab's own back.
@@ -207,6 +246,7 @@ pub fn Play.catch_up(edit self, take layout: Layout) {
 
   if layout == @layout { return }
   @cancel()
+  @selected = selection_in(layout, @layout, @selected)
   @commit(layout, run: :elsewhere)
 }
 
@@ -215,26 +255,28 @@ pub fn Play.can_redo(self) -> Bool { @history.can_redo() }
 
 pub fn Play.undo(edit self) {
   if @is_holding() { return }
-  var earlier = arrangement_of(@layout)
+  var earlier = copy @layout
   @history.undo(edit earlier)
   @return_to(earlier)
 }
 
 pub fn Play.redo(edit self) {
   if @is_holding() { return }
-  var later = arrangement_of(@layout)
+  var later = copy @layout
   @history.redo(edit later)
   @return_to(later)
 }
 
-fn arrangement_of(layout: Layout) -> Arrangement {
-  Arrangement { poses: layout.poses, stacking: layout.stacking }
+fn Play.return_to(edit self, take remembered: Layout) {
+  if not is_layout_for(@challenge, remembered) { panic("these cards have been played before") }
+  (@run, @last_slip) = (none, none)
+  @selected = selection_in(remembered, @layout, @selected)
+  @layout = remembered
 }
 
-fn Play.return_to(edit self, take remembered: Arrangement) {
-  (@run, @last_slip) = (none, none)
-  @layout = @layout.rearranged(remembered.poses, remembered.stacking)
-    else panic("these same cards have lain like this before")
+// A draft's hand can change, and the selection follows its card.
+fn selection_in(after: Layout, before: Layout, selected: Int?) -> Int? {
+  if after.cards == before.cards { selected } else { after.cards.find(before.cards[try selected]) }
 }
 
 // The selected card, unless a pointer has hold of it.
@@ -246,20 +288,21 @@ fn Play.step(edit self, card: Int, pose: Pose) {
   proved require @free_card() == card
 
   var next = @layout
-  next.place(card, pose)
+  next.place(card, @resting(pose))
   @commit(next, slip: slip_between(@layout, next, card, :down), run: :steps(card))
 }
 
 fn Play.commit(edit self, take next: Layout, take slip: Slip? = none, run: Run? = none) {
   proved require is_layout_for(@challenge, next) and not @is_holding()
+  proved require if @selected is some(card) { card < next.size() }
 
   if next == @layout { return }
-  is_win = solves(next, @challenge.goal) and not solves(@layout, @challenge.goal)
+  is_win = wins(@challenge, next) and not wins(@challenge, @layout)
   before = replace(edit @layout, next)
   if run is not none and run == @run {
     @last_slip = both_slips(@last_slip, slip)
   } else {
-    @history.record(arrangement_of(before))
+    @history.record(before)
     (@run, @last_slip) = (run, slip)
   }
 

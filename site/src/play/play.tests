@@ -1,4 +1,6 @@
 import ../rules/campaign
+import ../rules/cards { deck }
+import ../rules/code
 import ../rules/mat { mat_radius }
 import ./progress { Progress }
 
@@ -96,7 +98,7 @@ test "starting over can be undone" {
 // Copies a challenge's answer from the bottom up, and stops if it's solved early.
 fn solved(number: campaign.Number) -> Play {
   var play = Play(campaign.numbered(number))
-  answer = copy play.challenge.answer
+  answer = copy campaign.numbered(number).answer
   for at, face in answer.cards {
     card = play.layout.cards.find(face) else panic("the answer has another card")
     play.select(card)
@@ -165,17 +167,17 @@ test "whatever is done, no card is lost, the table can be saved, and all of it c
   var play = Play(campaign.numbered(19))
   for input in inputs {
     give(edit play, input)
-    expect play.shown().cards == play.challenge.start.cards
+    expect play.shown().cards == campaign.numbered(19).start.cards
     expect play.shown().poses.all(pose => pose.center.length() < mat_radius + 0.01)
   }
 
   var saved = Progress()
-  saved.record(:numbered(19), play.layout, play.challenge.goal, :unused)
-  expect saved.layout(:numbered(19), play.challenge.start) == play.layout
+  saved.record(:numbered(19), play.layout, campaign.numbered(19).goal, :unused)
+  expect saved.layout(:numbered(19), campaign.numbered(19).start) == play.layout
 
   play.cancel()
   while play.can_undo() { play.undo() }
-  expect play.layout == play.challenge.start
+  expect play.layout == campaign.numbered(19).start
 }
 
 // The model is a list of every layout so far, and a place in it. Two cards are moved in turn, since
@@ -231,7 +233,7 @@ fn undone(play: Play) -> Layout {
 
 test "a slide names every card that it has gone under, until the next move" (sweeps: List<Sweep>) {
   woven = solved(19)
-  var play = Play(woven.challenge, resumed: woven.layout)
+  var play = Play(campaign.numbered(19), resumed: woven.layout)
   for sweep in sweeps {
     play.select(sweep.card)
     for _ in 0..sweep.steps {
@@ -270,4 +272,72 @@ test "every win can be got back by Undo" (sweeps: List<Sweep>) {
   }
 
   expect wins.all(win => history.has(win))
+}
+
+type Pick = Int where 0 <= it < 40
+type DraftInput = move(Input) | add(Pick) | swap(Pick) | remove | allow_tucks(Bool) | start_over
+
+fn give_draft(edit play: Play, input: DraftInput) {
+  match input {
+    :move(move) => give(edit play, move)
+    :add(pick) => play.revise(:add(deck[pick]))
+    :swap(pick) => play.revise(:swap(deck[pick]))
+    :remove => play.revise(:remove)
+    :allow_tucks(is_allowed) => play.revise(:allow_tucks(is_allowed))
+    :start_over => play.start_over()
+  }
+}
+
+test "whatever is done to a draft, its code holds it exactly, and all of it can be undone" (
+  inputs: List<DraftInput>,
+  is_woven: Bool,
+) {
+  first_layout = if is_woven { campaign.numbered(19).answer } else { draft.first_draft() }
+  var play = Play.drafting(first_layout)
+  play.select(4)
+  for input in inputs {
+    give_draft(edit play, input)
+    expect draft.from_code(code.write(play.shown())) == play.shown() and not play.is_solved()
+  }
+
+  play.cancel()
+  last = copy play.layout
+  var steps = 0
+  while play.can_undo() {
+    play.undo()
+    steps += 1
+  }
+
+  expect play.layout == first_layout
+  for _ in 0..steps { play.redo() }
+  expect play.layout == last
+}
+
+test "the selection follows its card when a removal is undone" {
+  var play = Play.drafting(campaign.numbered(19).answer)
+  play.select(0)
+  play.revise(:remove)
+  expect play.selected is none
+  play.select(4)
+  play.undo()
+  expect play.selected == 5
+}
+
+test "a challenge's cards can't be revised" {
+  var play = Play(campaign.numbered(each(1, 19)))
+  play.select(0)
+  play.revise(
+    each(:add(deck[39]), :swap(deck[39]), :remove, :allow_tucks(true), :allow_tucks(false))
+  )
+  expect play.layout == play.start() and not play.can_undo()
+}
+
+test "a tuck under a card that has been removed does nothing" {
+  var play = Play.drafting(campaign.numbered(19).answer)
+  play.select(0)
+  play.revise(:remove)
+  play.select(4)
+  before = copy play.layout
+  play.tuck(5)
+  expect play.layout == before
 }

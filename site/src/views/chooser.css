@@ -73,3 +73,9 @@ h3 small {
   font-size: 0.72rem;
   line-height: 1.1;
 }
+
+.make {
+  width: 100%;
+  border: 1px dashed var(--gold);
+  color: var(--gold);
+}

@@ -19,6 +19,17 @@ pub view Chooser(on.close) {
         <Icon name={icons.x}/>
       </button>
     </header>
+    <button
+      class="make"
+      autofocus={game.current is none}
+      on.click={
+        if game.current is not none { game.go_to_draft() }
+        on.close()
+      }
+    >
+      <Icon name={icons.pencil}/>
+      "Make your own"
+    </button>
     for style in Style.all { <Chapter style={style} on.choose={on.close()}/> }
   </dialog.Dialog>
 }

@@ -1,16 +1,17 @@
 // A word of advice for the challenge, or the hints that have been asked for.
 import ../game
+import ../play/puzzle { Puzzle }
+import ../rules/layout { Layout }
 import ../rules/mat { mat_radius }
 import ../wording
 import ./picture { Cards, Mat }
 
-pub view Coach() {
-  live answer = game.play.challenge.answer
+pub view Coach(puzzle: Puzzle, answer: Layout) {
   live edge = mat_radius + 4.0
 
   <aside id="coach" class="coach" class.answer={game.hints == :picture} aria-live="polite">
     match game.hints {
-      :unused => <p>{wording.tip(game.current)}</p>
+      :unused => <p>{wording.tip(puzzle)}</p>
       :counts => <p>"Each of your cards now says how many of its pips show in one answer."</p>
       :picture => {
         <svg
@@ -19,9 +20,9 @@ pub view Coach() {
           aria-label="One answer"
         >
           <Mat/>
-          <Cards layout={@answer} name="answer"/>
+          <Cards layout={answer} name="answer"/>
         </svg>
-        <p>{wording.stacking(@answer)} " Select a card to see its place on the mat."</p>
+        <p>{wording.stacking(answer)} " Select a card to see its place on the mat."</p>
       }
     }
   </aside>

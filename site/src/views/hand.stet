@@ -29,8 +29,8 @@ view Slot(card: Int, found: Finding) {
       </svg>
     </button>
     <small class="showing">"{found.count(:visible)} of {found.card.rank}"</small>
-    if game.hints != :unused {
-      <small class="aim">"aim: {pips_to_show(game.play.challenge, found.card)}"</small>
+    if game.hints != :unused and game.play.challenge is some(challenge) {
+      <small class="aim">"aim: {pips_to_show(challenge, found.card)}"</small>
     }
   </div>
 }

@@ -13,8 +13,8 @@ pub view Masthead() {
     <h1>"Only These Pips"</h1>
     <button class="current" aria-haspopup="dialog" on.click={@is_choosing = true}>
       <Icon name={icons.layout_grid}/>
-      <span>{game.current.title()}</span>
-      if game.current.style() is some(style) {
+      <span>{game.title}</span>
+      if game.current?.style() is some(style) {
         <small aria-hidden="true">{wording.chapter_title(style)}</small>
       }
     </button>

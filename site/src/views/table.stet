@@ -32,9 +32,11 @@ pub view Table() {
       bottom="Drag to slide · Turn a knob to spin"
     />
     <Cards layout={game.layout} name="table"/>
-    if game.hints == :picture and game.play.selected is some(card) {
+    if game.hints == :picture
+        and game.play.challenge is some(challenge)
+        and game.play.selected is some(card) {
       face = game.layout.cards[card]
-      <Target card={face} pose={pose_in_answer(game.play.challenge, face)}/>
+      <Target card={face} pose={pose_in_answer(challenge, face)}/>
     }
     <Faults layout={game.layout} survey={game.survey}/>
     if game.is_solved { <Cheer layout={game.layout} survey={game.survey}/> }

@@ -25,7 +25,7 @@ pub view CardTools() {
 }
 
 pub view HistoryTools() {
-  live is_untouched = game.play.layout == game.play.challenge.start
+  live is_untouched = game.play.layout == game.play.start()
 
   <div class="toolbar history">
     <Tool label="Undo" action={:undo} disabled={not game.play.can_undo()}>
@@ -37,10 +37,12 @@ pub view HistoryTools() {
     <Tool label="Start over" action={:start_over} disabled={@is_untouched}>
       <Icon name={icons.refresh_ccw}/>
     </Tool>
-    <button disabled={game.hints == :picture or game.is_solved} on.click={ask_for_hint(event)}>
-      <Icon name={icons.lightbulb}/>
-      if game.hints == :unused { "Hint" } else { "Answer" }
-    </button>
+    if not game.play.is_draft() {
+      <button disabled={game.hints == :picture or game.is_solved} on.click={ask_for_hint(event)}>
+        <Icon name={icons.lightbulb}/>
+        if game.hints == :unused { "Hint" } else { "Answer" }
+      </button>
+    }
   </div>
 }
 

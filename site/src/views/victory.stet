@@ -3,25 +3,27 @@ import browser
 import icons { Icon }
 import widgets/toasts
 import ../game
+import ../play/puzzle { Puzzle }
 import ../rules/campaign { last_number }
 import ../wording
 
-pub view Victory() {
-  live has_next = game.current is :numbered(number) and number < last_number
+pub view Victory(puzzle: Puzzle) {
+  live has_next = puzzle is :numbered(number) and number < last_number
 
   <div class="victory">
-    if game.current is :numbered(_) {
-      medal = game.progress.medal(game.current)
+    if puzzle is :numbered(_) {
+      medal = game.progress.medal(puzzle)
       <p id="star" class="star" class.earned={medal == :unaided}>
         <Icon name={icons.star}/>
         {wording.star(medal, game.hints)}
       </p>
     }
-    if game.current is :homemade(_) {
+    if puzzle is :homemade(_) {
       <button class="primary" autofocus on.click={copy_link()}>
         <Icon name={icons.link}/>
         "Dare a friend"
       </button>
+      <button on.click={game.go_to_draft()}><Icon name={icons.pencil}/>"Make your own"</button>
     } else {
       <button class="primary" autofocus aria-describedby="star" on.click={game.go_on()}>
         if @has_next { "Next challenge" } else { "Fresh deal" }
