@@ -9,7 +9,7 @@ import ./views/goal { Goal, Request }
 import ./views/hand { Hand }
 import ./views/masthead { Masthead }
 import ./views/table { Table }
-import ./views/tools { CardTools, HistoryTools }
+import ./views/tools { CardTools, HandTools, HistoryTools, TuckSwitch }
 import ./views/tucks { Tucks }
 import ./views/verdict { Verdict }
 import ./views/victory { Victory }
@@ -45,7 +45,9 @@ view Page() {
     <section class="tools" aria-label="Cards and moves">
       <h2>"Your cards"</h2>
       <Hand/>
+      if game.play.is_draft() { <HandTools/> }
       <CardTools/>
+      if game.play.is_draft() { <TuckSwitch/> }
       if game.layout.allows_tucks { <Tucks/> }
       <HistoryTools/>
     </section>

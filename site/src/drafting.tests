@@ -1,7 +1,9 @@
 // Making a challenge.
-import test_tabs { BrowserTab, css, open_blank_tab, open_tab }
-import ./hands { hand_of, lies_at, request, table_of }
+import test_tabs { BrowserTab, css, open_blank_tab, open_tab, role }
+import ./hands { hand_of, lies_at, open_draft, request, table_of }
+import ./rules/campaign
 import ./rules/geometry { Pose }
+import ./rules/samples { draft_a }
 
 with test_tabs
 
@@ -57,4 +59,80 @@ test "a draft that can't be read is reported once" {
   expect tab.is_visible(notice) and tab.count(css(".toast")) == 1 and tab.count(css(".face")) == 5
   tab.reload()
   expect not tab.is_visible(notice)
+}
+
+test "a swapped card takes the old one's place, and no card can be picked twice" {
+  tab = open_draft(draft_a())
+  before = table_of(tab)
+  expect tab.is_disabled("Swap card")
+  tab.click("6 of hearts")
+  tab.click("Swap card")
+  expect tab.is_visible(role(:dialog, "Swap the 6 of hearts"))
+  expect tab.is_disabled("Pick 4 of spades") and tab.count(css(".deck button:enabled")) == 35
+  tab.click("Pick 4 of hearts")
+  expect table_of(tab) == before.map(card => card.replace("3 of 6", "2 of 4"))
+  expect request(tab) == "Show exactly 2 hearts, 1 club, no diamonds and no spades."
+  tab.click("Undo")
+  expect table_of(tab) == before
+}
+
+test "a sixth card can be added and any removed, but there's never a seventh or only four" {
+  tab = open_draft(draft_a())
+  five = table_of(tab)
+  tab.press("1")
+  expect tab.is_disabled("Remove card")
+  tab.click("Add a card")
+  tab.click("Pick 9 of diamonds")
+  expect lies_at(tab, "9♦", Pose {}) and request(tab).contains("9 diamonds")
+  expect tab.is_disabled("Add a card")
+  tab.press("b")
+  six = table_of(tab)
+  expect six[..5] == five
+
+  tab.click("4 of spades")
+  tab.click("Remove card")
+  expect table_of(tab) == six[..1] + six[2..] and tab.is_enabled("Add a card")
+  tab.click("Undo")
+  expect table_of(tab) == six
+  for _ in 0..2 { tab.click("Undo") }
+  expect table_of(tab) == five
+}
+
+test "another tab's removal of the selected card leaves this tab working" {
+  one = open_draft(campaign.numbered(19).answer)
+  two = open_tab("/?draft")
+  for tab in [one, two] { tab.press("6") }
+  one.click("Remove card")
+  expect hand_of(two) == hand_of(one) and two.count(css(".knob")) == 0
+  two.click("Undo")
+  expect one.count(css(".slot")) == 6
+}
+
+test "the arrows find a card in the deck, passing those that are taken, and move none on the mat" {
+  tab = open_draft(draft_a())
+  tab.press("4")
+  tab.press_in("Swap card", "enter")
+  expect tab.is_focused("Pick ace of hearts")
+  tab.press("down")
+  expect tab.is_focused("Pick ace of diamonds")
+  for key in ["right", "right", "enter"] { tab.press(key) }
+  expect lies_at(tab, "4♦", Pose.at(-16, 0)) and tab.is_focused("Swap card")
+}
+
+test "tucks can be turned on and off, but not off while there's a weave, and the page says why" {
+  why = "Tucks can't be turned off: no plain stack would look like this weave."
+  tab = open_draft(campaign.numbered(19).answer)
+  expect tab.is_checked("Allow tucks") and tab.is_disabled("Allow tucks") and tab.is_visible(why)
+  for key in ["6", "t"] { tab.press(key) }
+  unwoven = table_of(tab)
+  expect not tab.is_visible(why)
+  tab.click("Allow tucks")
+  expect table_of(tab) == unwoven and not tab.is_visible(role(:group, "Tuck the selected card"))
+  tab.click("Undo")
+  expect tab.is_checked("Allow tucks")
+  tab.click("Redo")
+  tab.reload()
+  expect not tab.is_checked("Allow tucks")
+  tab.click("Allow tucks")
+  expect tab.is_visible(role(:group, "Tuck the selected card"))
 }

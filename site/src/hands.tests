@@ -1,8 +1,10 @@
 // What a player's hands and eyes do, for the page tests.
-import test_tabs { BrowserTab, css, role }
+import test_tabs { BrowserTab, css, open_blank_tab, role }
 import ./rules/cards { Card }
 import ./rules/challenge { Challenge }
+import ./rules/code
 import ./rules/geometry { Point, Pose }
+import ./rules/layout { Layout }
 
 pub fn mat() -> Text { role(:img, "The mat") }
 
@@ -81,3 +83,11 @@ pub fn copy_answer(tab: BrowserTab, challenge: Challenge) {
 }
 
 pub fn is_solved(tab: BrowserTab) -> Bool { status(tab) == "Solved!" }
+
+// Opens the draft, with its cards left like this.
+pub fn open_draft(layout: Layout) -> BrowserTab {
+  tab = open_blank_tab()
+  tab.store(:local, "only-these-pips-draft", `"` + code.write(layout) + `"`)
+  tab.visit("/?draft")
+  tab
+}

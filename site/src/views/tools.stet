@@ -1,7 +1,9 @@
-// The buttons that move the selected card, and those that help when it goes wrong.
+// The buttons that move the selected card, that change a draft, and that help when it goes wrong.
 import icons { Icon }
 import ../game
 import ../play/commands { Action }
+import ../rules/order { as_plain_stack }
+import ./picker { Picker }
 
 const spin_step = 5.0
 
@@ -21,6 +23,70 @@ pub view CardTools() {
     <Tool label="To bottom" action={:restack(:down)} disabled={@is_off}>
       <Icon name={icons.arrow_down_to_line}/>
     </Tool>
+  </div>
+}
+
+type Picking = adding | swapping
+
+pub view HandTools() {
+  var picking: Picking? = none
+  live hand = game.play.layout.cards
+  live selected = game.play.selected.map(card => @hand[card])
+
+  <div class="toolbar" role="group" aria-label="Change the cards">
+    <button aria-haspopup="dialog" disabled={@hand.size == 6} on.click={@picking = :adding}>
+      <Icon name={icons.plus}/>
+      "Add a card"
+    </button>
+    <button aria-haspopup="dialog" disabled={@selected is none} on.click={@picking = :swapping}>
+      <Icon name={icons.replace}/>
+      "Swap card"
+    </button>
+    <Tool
+      label="Remove card"
+      action={:revise(:remove)}
+      disabled={@selected is none or @hand.size == 5}
+    >
+      <Icon name={icons.minus}/>
+    </Tool>
+  </div>
+  if @picking is some(picking) {
+    <Picker
+      title={
+        if picking == :adding { "Add a card" } else { "Swap the {@selected?.name() else "card"}" }
+      }
+      hand={@hand}
+      on.pick={
+        game.run(:revise(if picking == :adding { :add(value) } else { :swap(value) }))
+        @picking = none
+      }
+      on.close={@picking = none}
+    />
+  }
+}
+
+pub view TuckSwitch() {
+  live table = game.play.layout
+  live is_needed = @table.allows_tucks and as_plain_stack(@table) is none
+
+  <div class="switch">
+    <label>
+      <input
+        type="checkbox"
+        aria-describedby="about-tucks"
+        checked={@table.allows_tucks}
+        disabled={@is_needed}
+        on.change={game.run(:revise(:allow_tucks(checked)))}
+      />
+      "Allow tucks"
+    </label>
+    <p id="about-tucks" class.needed={@is_needed}>
+      if @is_needed {
+        "Tucks can't be turned off: no plain stack would look like this weave."
+      } else {
+        "A tuck slips a card between others, for you and for the player."
+      }
+    </p>
   </div>
 }
 
