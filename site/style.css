@@ -9,6 +9,10 @@
   --hint: #7fdcf7;
   --fault: #8b3ff0;
   --fault-text: #c9a4ff;
+  --near: #0b63f6;
+  --near-text: #8fbcff;
+  --hole: #e5189b;
+  --hole-text: #ff9ad8;
 }
 
 /* Each suit has a color of its own, which makes it easier to count. */
@@ -29,6 +33,8 @@ html {
   --slot-width: min(2.7rem, 12vw);
   --slots-per-row: 6;
   --verdict-height: 1.4rem;
+  --request-height: 2lh;
+  --standing-height: 6rem;
   --under-mat: under-mat;
 
   display: grid;
@@ -67,6 +73,11 @@ html {
   text-wrap: balance;
 }
 
+/* A draft's request changes as a card is dragged, and mustn't move what's below. */
+.drafting .request {
+  min-height: var(--request-height);
+}
+
 .request span {
   white-space: nowrap;
 }
@@ -86,6 +97,8 @@ html {
 @media (min-width: 46rem) and (orientation: landscape) {
   .game {
     --verdict-height: 2.2rem;
+    --request-height: 4lh;
+    --standing-height: 8rem;
     --under-mat: coach;
     --tally-columns: 2;
     --tally-size: clamp(1.7rem, 5.5vh, 2.8rem);

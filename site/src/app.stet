@@ -8,6 +8,7 @@ import ./views/coach { Coach }
 import ./views/goal { Goal, Request }
 import ./views/hand { Hand }
 import ./views/masthead { Masthead }
+import ./views/standing { Standing }
 import ./views/table { Table }
 import ./views/tools { CardTools, HandTools, HistoryTools, TuckSwitch }
 import ./views/tucks { Tucks }
@@ -35,9 +36,10 @@ view Page() {
         <Goal goal={challenge.goal} survey={game.survey}/>
         <Verdict goal={challenge.goal}/>
       </section>
-    } else {
+    } else if game.review is some(review) {
       <section class="brief drafting" aria-label="The draft">
         <Request goal={game.survey.visible()}/>
+        <Standing review={review}/>
       </section>
     }
     <div class="stage"><Table/></div>

@@ -12,6 +12,7 @@ import ./rules/campaign { Number }
 import ./rules/code
 import ./rules/dealer { Style }
 import ./rules/draft
+import ./rules/fairness
 import ./rules/judge
 
 // It's none while the draft is open.
@@ -39,6 +40,7 @@ pub live progress = @saved.value
 
 pub live layout = @play.shown()
 pub live survey = judge.survey(@layout)
+pub live review = if @play.is_draft() { some(fairness.review(@layout)) } else { none }
 pub live title = @current?.title() else "Your draft"
 pub live is_solved = @play.is_solved()
 

@@ -5,6 +5,7 @@ import ./play/progress { Medal }
 import ./play/puzzle { Puzzle }
 import ./rules/cards { Card, Suit }
 import ./rules/dealer { Style }
+import ./rules/fairness { Reason }
 import ./rules/judge { Counts, Survey }
 import ./rules/layout { Layout }
 import ./rules/order { bottom_up, tucks_after }
@@ -89,16 +90,21 @@ pub fn star(medal: Medal, hints: Hints) -> Str {
 // What keeps a layout from counting, if anything does.
 pub fn faults(survey: Survey) -> Text? {
   var parts = List<Text>()
-  (off_mat, partial) = (survey.off_mat_count(), survey.partial_count())
-  if off_mat > 0 {
-    parts.push("{off_mat.with_noun("card is", "cards are")} off the mat")
-  }
-
-  if partial > 0 {
-    parts.push("{partial.with_noun("pip is", "pips are")} partly covered")
-  }
-
+  if survey.off_mat_count() > 0 { parts.push(reason(:off_mat, survey.off_mat_count())) }
+  if survey.partial_count() > 0 { parts.push(reason(:partial, survey.partial_count())) }
   if parts.is_empty() { none } else { "{listed(parts)}." }
+}
+
+pub fn reason(kind: Reason, count: Int) -> Text {
+  (cards, pips) = (count.with_noun("card is", "cards are"), count.with_noun("pip is", "pips are"))
+  match kind {
+    :off_mat => "{cards} off the mat"
+    :near_rim => "{cards} too near the rim"
+    :partial => "{pips} partly covered"
+    :near_edge => "{pips} too near an edge"
+    :tight_hole => "A weave's hole is too small"
+    :solved_by_fan => "The starting fan would already solve it"
+  }
 }
 
 pub fn slip(slip: Slip, hand: [Card]) -> Text {

@@ -46,23 +46,23 @@ fn is_tight_loop(layout: Layout, a: Int, b: Int, c: Int) -> Bool {
     and share_ground(loop_cards.map(card => Footprint { pose: layout.poses[card], margin: slack }))
 }
 
-pub fn Review.near_rim_count(self) -> Int { @flaws.count(card => card.is_near_rim) }
+pub type Reason = off_mat | near_rim | partial | near_edge | tight_hole | solved_by_fan
 
-pub fn Review.near_edge_count(self) -> Int {
-  @flaws.sum(card => card.near_edge.count(is_near => is_near))
+// How many cards or pips are at fault. The fan counts as one.
+pub fn Review.count(self, reason: Reason) -> Int {
+  match reason {
+    :off_mat => @survey.off_mat_count()
+    :near_rim => @flaws.count(card => card.is_near_rim)
+    :partial => @survey.partial_count()
+    :near_edge => @flaws.sum(card => card.near_edge.count(is_near => is_near))
+    :tight_hole => @flaws.count(card => card.is_round_tight_hole)
+    :solved_by_fan => Int(@is_solved_by_fan)
+  }
 }
 
-pub fn Review.has_tight_hole(self) -> Bool { @flaws.any(card => card.is_round_tight_hole) }
-
 pub fn Review.is_fair(self) -> Bool {
-  // The page reports these six, so it never calls a draft unfair without saying why.
-  claim result
-    == (@survey.off_mat_count() == 0
-      and @near_rim_count() == 0
-      and @survey.partial_count() == 0
-      and @near_edge_count() == 0
-      and not @has_tight_hole()
-      and not @is_solved_by_fan)
+  // The page lists the reasons, so it never calls a draft unfair without saying why.
+  claim result == every reason: Reason { @count(reason) == 0 }
 
   @survey.is_legal()
     and @flaws.all(card => {

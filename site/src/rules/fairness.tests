@@ -6,12 +6,7 @@ import ./samples { draft_a, tight_weave, upright }
 // Off the mat, near the rim, partly covered and near an edge.
 fn tally(layout: Layout) -> (Int, Int, Int, Int) {
   found = review(layout)
-  (
-    found.survey.off_mat_count(),
-    found.near_rim_count(),
-    found.survey.partial_count(),
-    found.near_edge_count(),
-  )
+  (found.count(:off_mat), found.count(:near_rim), found.count(:partial), found.count(:near_edge))
 }
 
 // A heart is 11.4 mm wide. With the six at -16, those in sight end at -26.3 and the hidden ones

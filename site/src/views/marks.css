@@ -16,6 +16,46 @@
   stroke-width: 1;
 }
 
+.near-edge,
+.near-rim,
+.rim-limit,
+.tight-hole {
+  fill: none;
+  stroke: var(--near);
+  pointer-events: none;
+}
+
+.near-edge {
+  stroke-width: 0.25;
+}
+
+.near-edge rect {
+  fill: rgb(11 99 246 / 0.09);
+  stroke-width: 0.7;
+}
+
+.near-rim {
+  stroke-width: 1.2;
+  stroke-dasharray: 4 2;
+}
+
+.rim-limit {
+  stroke: var(--near-text);
+  stroke-width: 0.4;
+}
+
+.tight-hole {
+  stroke: var(--hole);
+  stroke-width: 1.2;
+  stroke-dasharray: 0 2;
+  stroke-linecap: round;
+}
+
+.backing {
+  stroke: white;
+  stroke-dasharray: none;
+}
+
 .target {
   pointer-events: none;
 }

@@ -4,7 +4,7 @@ import ../game
 import ../play/hints { pose_in_answer }
 import ../rules/geometry { Point }
 import ./cheer { Cheer }
-import ./marks { Faults, Target }
+import ./marks { Faults, Shortfalls, Target }
 import ./picture { Cards, Lettering, Mat }
 import ./selection { Selection }
 
@@ -39,6 +39,7 @@ pub view Table() {
       <Target card={face} pose={pose_in_answer(challenge, face)}/>
     }
     <Faults layout={game.layout} survey={game.survey}/>
+    if game.review is some(review) { <Shortfalls layout={game.layout} review={review}/> }
     if game.is_solved { <Cheer layout={game.layout} survey={game.survey}/> }
     if game.play.selected is some(card) { <Selection layout={game.layout} card={card}/> }
   </svg>
