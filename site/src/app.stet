@@ -8,6 +8,7 @@ import ./views/coach { Coach }
 import ./views/goal { Goal, Request }
 import ./views/hand { Hand }
 import ./views/masthead { Masthead }
+import ./views/sending { Sending }
 import ./views/standing { Standing }
 import ./views/table { Table }
 import ./views/tools { CardTools, HandTools, HistoryTools, TuckSwitch }
@@ -44,6 +45,7 @@ view Page() {
     }
     <div class="stage"><Table/></div>
     if game.is_solved and game.current is some(puzzle) { <Victory puzzle={puzzle}/> }
+    if game.play.is_draft() { <Sending/> }
     <section class="tools" aria-label="Cards and moves">
       <h2>"Your cards"</h2>
       <Hand/>

@@ -133,6 +133,6 @@ test "the page fits a phone and a laptop, with the whole mat in view" {
 
 test "nothing that can be clicked or typed breaks the page" {
   set_time_limit(2m)
-  tab = open_tab("/?challenge={each(1, 19)}")
+  tab = open_tab(each("/?challenge=1", "/?challenge=19", "/?draft"))
   tab.run_random_steps(80)
 }

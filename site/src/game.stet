@@ -41,6 +41,14 @@ pub live progress = @saved.value
 pub live layout = @play.shown()
 pub live survey = judge.survey(@layout)
 pub live review = if @play.is_draft() { some(fairness.review(@layout)) } else { none }
+
+// What the draft would be sent as. There's nothing to send while one of its cards is being dragged.
+pub live offered = if @play.is_draft() and not @play.is_moving() {
+  Puzzle.from_draft(@layout)
+} else {
+  none
+}
+
 pub live title = @current?.title() else "Your draft"
 pub live is_solved = @play.is_solved()
 

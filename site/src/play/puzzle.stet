@@ -3,6 +3,7 @@ import ../rules/campaign { Number }
 import ../rules/challenge { Challenge }
 import ../rules/code
 import ../rules/dealer { Style }
+import ../rules/layout { Layout }
 
 pub type Seed = Int where 0 <= it < seed_count
 pub const seed_count = 1_000_000
@@ -24,6 +25,18 @@ pub fn Puzzle.from_id(id: Str) -> Puzzle? {
   (first, rest) = id.cut('-')
   seed = rest else return :numbered(try Number.of(try first.to_int()))
   :dealt(try Style.from_name(first), try Seed.of(try seed.to_int()))
+}
+
+// The challenge that a draft makes, if it's fair. The code is read back as a friend's page would
+// read it, so no link is offered that opens anything else.
+pub fn Puzzle.from_draft(draft: Layout) -> Puzzle? {
+  require draft.size() <= 6
+  claim if result is some(puzzle) {
+    puzzle is :homemade(_) and puzzle.challenge() is some(opened) and opened.answer == draft
+  }
+
+  puzzle = Puzzle.homemade(code.write(draft))
+  if puzzle.challenge()?.answer == draft { puzzle } else { none }
 }
 
 pub fn Puzzle.challenge(self) -> Challenge? {

@@ -1,11 +1,10 @@
 // Where to go from a solved challenge.
-import browser
 import icons { Icon }
-import widgets/toasts
 import ../game
 import ../play/puzzle { Puzzle }
 import ../rules/campaign { last_number }
 import ../wording
+import ./sending
 
 pub view Victory(puzzle: Puzzle) {
   live has_next = puzzle is :numbered(number) and number < last_number
@@ -19,7 +18,7 @@ pub view Victory(puzzle: Puzzle) {
       </p>
     }
     if puzzle is :homemade(_) {
-      <button class="primary" autofocus on.click={copy_link()}>
+      <button class="primary" autofocus on.click={sending.copy_link(puzzle)}>
         <Icon name={icons.link}/>
         "Dare a friend"
       </button>
@@ -29,17 +28,7 @@ pub view Victory(puzzle: Puzzle) {
         if @has_next { "Next challenge" } else { "Fresh deal" }
         <Icon name={icons.arrow_right}/>
       </button>
-      <button on.click={copy_link()}><Icon name={icons.link}/>"Dare a friend"</button>
+      <button on.click={sending.copy_link(puzzle)}><Icon name={icons.link}/>"Dare a friend"</button>
     }
   </div>
-}
-
-action copy_link() {
-  skip if running
-
-  if await Clipboard.write(window.location.href) {
-    toasts.show("A link to this challenge is on your clipboard.", kind: :success)
-  } else {
-    toasts.show("This browser wouldn't copy the link. It's in the address bar.", kind: :warning)
-  }
 }
