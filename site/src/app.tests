@@ -115,7 +115,7 @@ test "the help lists the keys, which leave the cards alone while it's open" {
   tab = open_tab("/")
   tab.press("3")
   tab.click("How to play")
-  expect tab.has_text(role(:dialog), "Spin right")
+  expect tab.has_text(role(:dialog), "Spin right") and tab.is_visible("Making your own")
   tab.press("shift+down")
   tab.press("escape")
   expect not tab.is_visible(role(:dialog)) and lies_at(tab, "3♦", Pose.at(0, -14))

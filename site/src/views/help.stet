@@ -25,6 +25,7 @@ pub view Help(on.close) {
       </li>
       <li>
         "From challenge 13, and in the deals of those chapters, you may tuck a card between others."
+        " In a homemade challenge, that's up to its maker."
       </li>
     </ul>
     <h3>"Moving cards"</h3>
@@ -43,8 +44,41 @@ pub view Help(on.close) {
         <strong>"Find"</strong> " a buried card among your cards, and drag the knob at its middle."
       </li>
     </ul>
+    <h3>"Making your own"</h3>
+    <p>
+      "Make your own, in the list of challenges, opens your draft. There's one, and it's kept while"
+      " you play other challenges. It has no win and no hints."
+    </p>
+    <ul>
+      <li>
+        <strong>"Pick"</strong>
+        " five or six different cards with Add a card, Swap card and Remove card, and say whether"
+        " tucks are allowed. Undo takes any of this back. Tucks can't be turned off while no"
+        " plain stack would look the same."
+      </li>
+      <li><strong>"Lay out"</strong> " your answer. The request is whatever is in sight."</li>
+      <li>
+        <strong>"Make it fair."</strong>
+        " Keep every card 2.5 mm inside the rim, and every pip, seen or hidden, as far from an edge."
+        " A weave's hole needs the same room, and the starting fan mustn't solve it. A pip that's too"
+        " near an edge is boxed in blue, and a card that's at fault is outlined."
+      </li>
+      <li>
+        <strong>"Send"</strong>
+        " a fair draft with Copy link, or play it with Try it. The link holds the whole challenge,"
+        " and later changes to the draft don't affect it."
+      </li>
+    </ul>
+    <p>
+      "A homemade challenge starts in the usual fan, and any layout that solves it wins. Hint and"
+      " Answer come from the maker's layout. It's remembered among your last 50 deals, and doesn't"
+      " count toward the 24."
+    </p>
     <h3>"Keys"</h3>
-    <p>"The keys 1 to 6 select a card. Hold Shift to slide or spin it further."</p>
+    <p>
+      "The keys 1 to 6 select a card. Hold Shift to slide or spin it further. Tab reaches every"
+      " button, and the arrows move through the deck when you pick a card."
+    </p>
     <shortcuts.Sheet class="keys" commands={listed_keys}/>
   </dialog.Dialog>
 }
