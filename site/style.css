@@ -73,6 +73,13 @@ html {
   text-wrap: balance;
 }
 
+.lead-in {
+  margin: 0;
+  color: var(--muted-foreground);
+  font-size: 0.78rem;
+  line-height: 1.1;
+}
+
 /* A draft's request changes as a card is dragged, and mustn't move what's below. */
 .drafting .request {
   min-height: var(--request-height);
@@ -82,7 +89,7 @@ html {
   white-space: nowrap;
 }
 
-.tools h2 {
+.tools > h2 {
   display: none;
 }
 
@@ -97,7 +104,7 @@ html {
 @media (min-width: 46rem) and (orientation: landscape) {
   .game {
     --verdict-height: 2.2rem;
-    --request-height: 4lh;
+    --request-height: 3lh;
     --standing-height: 8rem;
     --under-mat: coach;
     --tally-columns: 2;
@@ -127,7 +134,7 @@ html {
   .brief { text-align: start }
   .request { font-size: clamp(1rem, 2.8vh, 1.35rem) }
 
-  .tools h2 {
+  .tools > h2 {
     display: block;
     color: var(--muted-foreground);
     font: 600 0.75rem / 2.4 var(--font-sans);

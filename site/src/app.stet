@@ -39,6 +39,7 @@ view Page() {
       </section>
     } else if game.review is some(review) {
       <section class="brief drafting" aria-label="The draft">
+        <p class="lead-in">"Lay out your answer. What's in sight is the request:"</p>
         <Request goal={game.survey.visible()}/>
         <Standing review={review}/>
       </section>

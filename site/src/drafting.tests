@@ -1,6 +1,6 @@
 // Making a challenge.
 import test_tabs { BrowserTab, css, open_blank_tab, open_tab, role }
-import ./hands { hand_of, lies_at, open_draft, request, table_of }
+import ./hands { hand_of, lies_at, mat, open_draft, request, table_of }
 import ./rules/campaign
 import ./rules/geometry { Pose }
 import ./rules/samples { draft_a }
@@ -68,6 +68,7 @@ test "a swapped card takes the old one's place, and no card can be picked twice"
   tab.click("6 of hearts")
   tab.click("Swap card")
   expect tab.is_visible(role(:dialog, "Swap the 6 of hearts"))
+  expect tab.is_visible(role(:heading, "Swap the 6 of hearts"))
   expect tab.is_disabled("Pick 4 of spades") and tab.count(css(".deck button:enabled")) == 35
   tab.click("Pick 4 of hearts")
   expect table_of(tab) == before.map(card => card.replace("3 of 6", "2 of 4"))
@@ -135,4 +136,19 @@ test "tucks can be turned on and off, but not off while there's a weave, and the
   expect not tab.is_checked("Allow tucks")
   tab.click("Allow tucks")
   expect tab.is_visible(role(:group, "Tuck the selected card"))
+}
+
+test "on a phone, a finger can pick a card, slide it and try the draft" {
+  tab = open_draft(draft_a(), has_touch_screen: true)
+  tab.resize(320, 640)
+  tab.tap("Add a card")
+  expect tab.is_visible(role(:heading, "Add a card"))
+    and not tab.overflows_horizontally(css(".picker"))
+  tab.tap("Pick 2 of clubs")
+  tab.finger_down(mat(), 0, 0)
+  tab.finger_move(mat(), 16, 0)
+  tab.finger_up()
+  tab.tap("Try it")
+  expect request(tab) == "Show exactly 3 hearts, 2 clubs, no diamonds and no spades."
+  expect tab.is_visible("Homemade challenge") and not tab.overflows_horizontally(css("html"))
 }

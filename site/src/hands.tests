@@ -85,8 +85,9 @@ pub fn copy_answer(tab: BrowserTab, challenge: Challenge) {
 pub fn is_solved(tab: BrowserTab) -> Bool { status(tab) == "Solved!" }
 
 // Opens the draft, with its cards left like this.
-pub fn open_draft(layout: Layout) -> BrowserTab {
+pub fn open_draft(layout: Layout, has_touch_screen: Bool = false) -> BrowserTab {
   tab = open_blank_tab()
+  if has_touch_screen { tab.add_touch_screen() }
   tab.store(:local, "only-these-pips-draft", `"` + code.write(layout) + `"`)
   tab.visit("/?draft")
   tab

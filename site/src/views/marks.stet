@@ -42,7 +42,7 @@ pub view Shortfalls(layout: Layout, review: Review) {
       <g class="tight-hole" transform={placement(pose)}><Edge margin={-1.5}/></g>
     }
     if flaws.is_near_rim {
-      <g class="near-rim" transform={placement(pose)}><Edge margin={0.0}/></g>
+      <g class="near-rim" transform={placement(pose)}><Edge margin={1.3}/></g>
     }
     for at, pip in face.pips() if flaws.near_edge[at] key at {
       // The outline shows which pip is meant, when it's a hidden one.

@@ -11,6 +11,16 @@ h1 {
   margin: 0;
   color: var(--gold);
   font-size: 1.15rem;
+  white-space: nowrap;
+}
+
+/* On a narrow phone, "Homemade challenge" takes two lines. */
+.current {
+  flex-shrink: 1;
+  min-width: 0;
+  line-height: 1;
+  text-align: start;
+  white-space: normal;
 }
 
 .current small {

@@ -41,7 +41,7 @@
 .off_mat::before { background: var(--fault) }
 .partial::before { border-radius: 50% }
 .near_rim, .near_edge { color: var(--near-text) }
-.near_rim::before { border-style: dashed }
+.near_rim::before { border: 1px dashed }
 .tight_hole { color: var(--hole-text) }
 .tight_hole::before { border-style: dotted }
 .solved_by_fan { color: inherit }

@@ -48,3 +48,10 @@
 .switch .needed {
   color: var(--gold);
 }
+
+@media (min-width: 46rem) and (orientation: landscape) {
+  .switch {
+    grid-template: auto 2rem / 1fr;
+    gap: 0.2rem;
+  }
+}

@@ -4,6 +4,11 @@
   gap: 0.15rem 0.4rem;
 }
 
+/* A draft or a homemade challenge can have tucks with only five cards. */
+.tucks:has(button:nth-of-type(4):last-child) {
+  grid-template-columns: repeat(4, minmax(0, 1fr));
+}
+
 .tucks p {
   grid-column: 1 / -1;
   margin: 0;
