@@ -70,7 +70,7 @@ pub fn take_hint() {
 }
 
 pub fn save() {
-  claim Progress.record called == (@current is not none and @play.challenge is not none)
+  claim if old @current is not none and not old @play.is_draft() { Progress.record called }
 
   (table, used) = (@play.layout, @hints)
   if (@current, @play.challenge?.goal) is (some(puzzle), some(goal)) {

@@ -224,11 +224,12 @@ pub fn Play.start_over(edit self) {
 pub type Revision = add(Card) | swap(Card) | remove | allow_tucks(Bool)
 
 pub fn Play.revise(edit self, revision: Revision) {
+  claim if not old @is_draft() { identical(self, old self) }
+
   if not @is_draft() or @is_holding() { return }
   next = revised(@layout, @selected, revision) else return
-  if revision == :remove { @selected = none }
   @commit(next)
-  if revision is :add(_) { @selected = @layout.size() - 1 }
+  if revision is :add(face) | :swap(face) { @selected = @layout.cards.find(face) }
 }
 
 fn revised(layout: Layout, selected: Int?, revision: Revision) -> Layout? {
@@ -246,7 +247,6 @@ pub fn Play.catch_up(edit self, take layout: Layout) {
 
   if layout == @layout { return }
   @cancel()
-  @selected = selection_in(layout, @layout, @selected)
   @commit(layout, run: :elsewhere)
 }
 
@@ -268,6 +268,8 @@ pub fn Play.redo(edit self) {
 }
 
 fn Play.return_to(edit self, take remembered: Layout) {
+  proved require not @is_holding()
+
   if not is_layout_for(@challenge, remembered) { panic("these cards have been played before") }
   (@run, @last_slip) = (none, none)
   @selected = selection_in(remembered, @layout, @selected)
@@ -294,10 +296,10 @@ fn Play.step(edit self, card: Int, pose: Pose) {
 
 fn Play.commit(edit self, take next: Layout, take slip: Slip? = none, run: Run? = none) {
   proved require is_layout_for(@challenge, next) and not @is_holding()
-  proved require if @selected is some(card) { card < next.size() }
 
   if next == @layout { return }
   is_win = wins(@challenge, next) and not wins(@challenge, @layout)
+  @selected = selection_in(next, @layout, @selected)
   before = replace(edit @layout, next)
   if run is not none and run == @run {
     @last_slip = both_slips(@last_slip, slip)

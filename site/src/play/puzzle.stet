@@ -3,6 +3,7 @@ import ../rules/campaign { Number }
 import ../rules/challenge { Challenge }
 import ../rules/code
 import ../rules/dealer { Style }
+import ../rules/judge { survey }
 import ../rules/layout { Layout }
 
 pub type Seed = Int where 0 <= it < seed_count
@@ -32,11 +33,20 @@ pub fn Puzzle.from_id(id: Str) -> Puzzle? {
 pub fn Puzzle.from_draft(draft: Layout) -> Puzzle? {
   require draft.size() <= 6
   claim if result is some(puzzle) {
-    puzzle is :homemade(_) and puzzle.challenge() is some(opened) and opened.answer == draft
+    puzzle is :homemade(_)
+      and puzzle.challenge() is some(opened)
+      and is_permutation(opened.start.cards, draft.cards)
+      and opened.goal == survey(draft).visible()
+      and opened.start.allows_tucks == draft.allows_tucks
   }
 
   puzzle = Puzzle.homemade(code.write(draft))
-  if puzzle.challenge()?.answer == draft { puzzle } else { none }
+  read_back = try puzzle.challenge()
+  if read_back.answer == draft and read_back.goal == survey(draft).visible() {
+    puzzle
+  } else {
+    none
+  }
 }
 
 pub fn Puzzle.challenge(self) -> Challenge? {

@@ -2,7 +2,6 @@ import random
 import ../rules/draft { settled }
 import ../rules/fairness { review }
 import ../rules/geometry { direction }
-import ../rules/judge { survey }
 
 // Each card is crept outward until the draft stops being fair, which is where rounding would tell.
 test "a draft has a link just when it's fair, and that opens with its cards, request and tucks" (

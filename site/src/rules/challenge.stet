@@ -23,6 +23,7 @@ pub type Challenge {
 // Asks for whatever this layout shows. Returns none if that wouldn't be a fair challenge.
 pub fn Challenge.from_answer(take answer: Layout) -> Challenge? {
   claim if result is some(challenge) { identical(challenge.answer, answer) }
+  claim if result is some(challenge) { challenge.goal == survey(answer).visible() }
 
   if not is_hand(answer.cards) { return none }
   goal = survey(answer).visible()

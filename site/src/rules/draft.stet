@@ -88,6 +88,7 @@ pub fn swapped(draft: Layout, card: Int, face: Card) -> Layout? {
 
 pub fn removed(draft: Layout, card: Int) -> Layout? {
   require 0 <= card < draft.size()
+  claim if is_hand(draft.cards) { (result is not none) == (draft.size() == 6) }
   claim if result is some(next) {
     is_hand(next.cards)
       and next.size() == draft.size() - 1

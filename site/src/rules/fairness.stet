@@ -3,8 +3,8 @@ import ./challenge { Challenge, fan_of, is_hand }
 import ./footprint { Footprint, share_ground }
 import ./judge { sights, solves, survey }
 import ./layout { Layout }
-import ./mat { overhang }
-import ./slack { slack }
+import ./mat { is_on_mat, overhang }
+import ./slack { has_slack, is_tight_loop, slack }
 
 // What's amiss with one card, beyond what its Finding says. `near_edge` is in the order of its
 // pips.
@@ -14,6 +14,13 @@ pub data Flaws { is_near_rim: Bool, near_edge: List<Bool>, is_round_tight_hole: 
 pub data Review { survey: judge.Survey, flaws: List<Flaws>, is_solved_by_fan: Bool }
 
 pub fn review(layout: Layout) -> Review {
+  claim identical(result.survey, survey(layout)) and result.flaws.size == layout.size()
+  claim every card, flaws in result.flaws {
+    flaws.is_near_rim == (is_on_mat(layout.poses[card]) and overhang(layout.poses[card]) > -2.5)
+      and flaws.near_edge == near_edge(layout, card)
+      and flaws.is_round_tight_hole == is_round_tight_hole(layout, card)
+  }
+
   found = survey(layout)
   flaws = List.filled_by(layout.size(), card => {
     Flaws {
@@ -28,6 +35,15 @@ pub fn review(layout: Layout) -> Review {
 
 // A pip that's partly covered already isn't said to be near an edge as well.
 fn near_edge(layout: Layout, card: Int) -> List<Bool> {
+  require 0 <= card < layout.size()
+  claim result.size == layout.cards[card].rank
+  claim every at, is_near in result {
+    larger = sights(layout, card, margin: 2.5)[at]
+    is_near
+      == (sights(layout, card, margin: 0.0)[at] != :partial
+        and (larger == :partial or larger != sights(layout, card, margin: -2.5)[at]))
+  }
+
   now = sights(layout, card)
   (crowded, eased) = (sights(layout, card, margin: slack), sights(layout, card, margin: -slack))
   List.filled_by(now.size, at => {
@@ -35,15 +51,23 @@ fn near_edge(layout: Layout, card: Int) -> List<Bool> {
   })
 }
 
+// Each loop is taken from the last of its three cards, as in `has_slack`.
 fn is_round_tight_hole(layout: Layout, card: Int) -> Bool {
-  layout.positions().any(b => layout.positions().any(c => is_tight_loop(layout, card, b, c)))
-}
+  claim result == any a in 0..layout.size(), b in 0..a, c in 0..a {
+    (card == a or card == b or card == c) and is_tight_loop(layout, a, b, c)
+  }
 
-// The loop is taken from the last of its cards, as `has_slack` does, so that they round alike.
-fn is_tight_loop(layout: Layout, a: Int, b: Int, c: Int) -> Bool {
-  loop_cards = if a > max(b, c) { [a, b, c] } else if b > c { [b, c, a] } else { [c, a, b] }
-  layout.stacking.is_loop(a, b, c)
-    and share_ground(loop_cards.map(card => Footprint { pose: layout.poses[card], margin: slack }))
+  for a in 0..layout.size() {
+    for b in 0..a {
+      for c in 0..a {
+        if not [a, b, c].has(card) or not layout.stacking.is_loop(a, b, c) { continue }
+        grown = [a, b, c].map(at => Footprint { pose: layout.poses[at], margin: slack })
+        if share_ground(grown) { return true }
+      }
+    }
+  }
+
+  false
 }
 
 pub type Reason = off_mat | near_rim | partial | near_edge | tight_hole | solved_by_fan
@@ -60,19 +84,45 @@ pub fn Review.count(self, reason: Reason) -> Int {
   }
 }
 
-pub fn Review.is_fair(self) -> Bool {
-  // The page lists the reasons, so it never calls a draft unfair without saying why.
-  claim result == every reason: Reason { @count(reason) == 0 }
-
-  @survey.is_legal()
-    and @flaws.all(card => {
-      not card.is_near_rim and not card.near_edge.has(true) and not card.is_round_tight_hole
-    })
-    and not @is_solved_by_fan
+pub fn Review.has(self, reason: Reason) -> Bool {
+  match reason {
+    :off_mat => @survey.findings.any(found => not found.is_on_mat)
+    :near_rim => @flaws.any(card => card.is_near_rim)
+    :partial => @survey.findings.any(found => found.sights.has(:partial))
+    :near_edge => @flaws.any(card => card.near_edge.has(true))
+    :tight_hole => @flaws.any(card => card.is_round_tight_hole)
+    :solved_by_fan => @is_solved_by_fan
+  }
 }
+
+// The page lists the reasons, so it never calls a draft unfair without saying why.
+pub fn Review.is_fair(self) -> Bool { not Reason.all.any(reason => @has(reason)) }
 
 // A draft is fair by the same rules as every other challenge.
 pub proof fn fair_means_a_challenge(layout: Layout) {
   require is_hand(layout.cards)
   claim review(layout).is_fair() == (Challenge.from_answer(layout) is not none)
+
+  spec found = review(layout)
+  spec is_legal = not found.has(:off_mat) and not found.has(:partial)
+  spec has_room =
+    not found.has(:near_rim) and not found.has(:near_edge) and not found.has(:tight_hole)
+  prove found.is_fair() == (is_legal and has_room and not found.is_solved_by_fan)
+  prove is_legal == solves(layout, survey(layout).visible())
+  prove if is_legal {
+    found.has(:near_rim) == not every pose in layout.poses { overhang(pose) <= -2.5 }
+  }
+
+  prove if is_legal {
+    found.has(:near_edge) == not every card in 0..layout.size() {
+      every at, sight in sights(layout, card, margin: 2.5) {
+        sight != :partial and sight == sights(layout, card, margin: -2.5)[at]
+      }
+    }
+  }
+
+  prove found.has(:tight_hole)
+    == not every a in 0..layout.size(), b in 0..a, c in 0..a { not is_tight_loop(layout, a, b, c) }
+
+  prove if is_legal { has_room == has_slack(layout) }
 }

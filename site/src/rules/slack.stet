@@ -53,7 +53,7 @@ fn loops_stay_open(layout: Layout, a: Int) -> Bool {
   true
 }
 
-spec fn is_tight_loop(layout: Layout, a: Int, b: Int, c: Int) -> Bool {
+pub spec fn is_tight_loop(layout: Layout, a: Int, b: Int, c: Int) -> Bool {
   require [a, b, c].all(card => 0 <= card < layout.size())
 
   layout.is_over(a, b)

@@ -20,7 +20,15 @@ pub fn Stacking.from(size: Size, is_over: pure fn(Int, Int) -> Bool) -> Stacking
 
   var stacking = Stacking()
   for later in 0..size {
+    invariant every a in 0..size, b in 0..a {
+      stacking.is_over(a, b) == (a >= later or is_over(a, b))
+    }
+
     for earlier in 0..later {
+      invariant every a in 0..size, b in 0..a {
+        stacking.is_over(a, b) == (a > later or (a == later and b >= earlier) or is_over(a, b))
+      }
+
       if not is_over(later, earlier) { stacking.put_over(earlier, later) }
     }
   }

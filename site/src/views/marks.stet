@@ -35,7 +35,7 @@ pub view Faults(layout: Layout, survey: Survey) {
 pub view Shortfalls(layout: Layout, review: Review) {
   live half = pip_radius + 0.5
 
-  if review.count(:near_rim) > 0 { <circle class="rim-limit" r={mat_radius - slack}/> }
+  if review.has(:near_rim) { <circle class="rim-limit" r={mat_radius - slack}/> }
   for card, flaws in review.flaws key card {
     (face, pose) = (layout.cards[card], layout.poses[card])
     if flaws.is_round_tight_hole {

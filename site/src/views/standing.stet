@@ -10,7 +10,7 @@ pub view Standing(review: Review) {
     } else {
       <strong>"It isn't fair yet."</strong>
       <ul>
-        for reason in Reason.all if review.count(reason) > 0 {
+        for reason in Reason.all if review.has(reason) {
           <li class="reason {reason.name}">"{wording.reason(reason, review.count(reason))}."</li>
         }
       </ul>
