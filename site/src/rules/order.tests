@@ -1,7 +1,9 @@
 import random
 import ./campaign
+import ./challenge { Challenge }
 import ./dealer { Style }
-import ./geometry { Point, Pose }
+import ./geometry { Point, Pose, direction }
+import ./judge { solves }
 import ./samples { tangle }
 
 test "a dealer's answer is already in order, and only its top card is tucked" {
@@ -19,14 +21,13 @@ test "a dealer's answer is already in order, and only its top card is tucked" {
     == if under.is_empty() { [] } else { [Tuck { card: top, under }] }
 }
 
-fn follow_steps(answer: Layout) -> Layout {
-  var table = Layout(answer.cards, answer.poses, true)
+fn follow_steps(answer: Layout, poses: [Pose]) -> Layout {
+  var table = Layout(answer.cards, poses, true)
   order = bottom_up(answer)
   for card in order { table.restack(card, :up) }
   for tuck in tucks_after(answer, order) {
     for other in tuck.under {
-      expect table.are_touching(tuck.card, other)
-      table.tuck(tuck.card, :down, other)
+      if table.are_touching(tuck.card, other) { table.tuck(tuck.card, :down, other) }
     }
   }
 
@@ -35,11 +36,31 @@ fn follow_steps(answer: Layout) -> Layout {
 
 test "the steps bring every two cards that touch into the answer's order" (seed: u32) {
   answer = tangle(seed)
-  table = follow_steps(answer)
+  table = follow_steps(answer, answer.poses)
   for a in answer.positions() {
     for b in answer.positions() {
       expect not answer.are_touching(a, b) or table.is_over(a, b) == answer.is_over(a, b)
     }
+  }
+}
+
+test "a homemade weave's steps solve it, even with every card a little out" (seed: u32) {
+  var rng = random.new(seed)
+  var answer = copy campaign.numbered(rng.between(19, 24)).answer
+  for _ in 0..60 {
+    var next = answer
+    (card, other) = (rng.below(6), rng.below(6))
+    if next.are_touching(card, other) {
+      next.tuck(card, if rng.chance(0.5) { :up } else { :down }, other)
+    } else {
+      next.place(card, next.poses[card].shifted(direction(rng.float() * 360.0) * 20.0))
+    }
+
+    if as_plain_stack(next) is not none { continue }
+    challenge = Challenge.from_answer(next) else continue
+    answer = next
+    shaky = answer.poses.map(pose => pose.shifted(direction(rng.float() * 360.0) * 1.2))
+    expect solves(follow_steps(answer, shaky), challenge.goal)
   }
 }
 
