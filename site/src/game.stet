@@ -101,14 +101,12 @@ pub fn set_aside() {
 
 // A tab that fell behind would save its old layout over the newer one.
 fn catch_up() {
-  (newest, newest_draft) = (@progress, draft.from_code(@saved_draft.value))
-  if @current is some(puzzle) { @hints = @hints.or_further(newest.hints(puzzle)) }
-  open_puzzle = @current
+  (newest, newest_draft, open_puzzle) = (@progress, @saved_draft.value, @current)
+  if open_puzzle is some(puzzle) { @hints = @hints.or_further(newest.hints(puzzle)) }
   edit go = @play
-  left = if go.challenge is some(challenge) {
-    newest.layout(open_puzzle else return, challenge.start)
-  } else {
-    newest_draft
+  left = match go.challenge {
+    some(challenge) => newest.layout(open_puzzle else return, challenge.start)
+    none => draft.from_code(newest_draft)
   }
 
   if left is some(table) { go.catch_up(table) }

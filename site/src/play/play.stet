@@ -32,7 +32,7 @@ pub type Play {
   claim if @grip is some(grip) { @selected == grip.card }
 
 // The layout has the challenge's own cards, and its leave to tuck. A draft can have any hand.
-pub fn is_layout_for(challenge: Challenge?, layout: Layout) -> Bool {
+pub spec fn is_layout_for(challenge: Challenge?, layout: Layout) -> Bool {
   start = challenge?.start else return is_hand(layout.cards)
   layout.cards == start.cards and layout.allows_tucks == start.allows_tucks
 }
@@ -270,7 +270,13 @@ pub fn Play.redo(edit self) {
 fn Play.return_to(edit self, take remembered: Layout) {
   proved require not @is_holding()
 
-  if not is_layout_for(@challenge, remembered) { panic("these cards have been played before") }
+  is_same_game =
+    remembered.cards == @layout.cards and remembered.allows_tucks == @layout.allows_tucks
+  fits = if @is_draft() { is_hand(remembered.cards) } else { is_same_game }
+  if not fits {
+    panic("the history holds only layouts that were on this table")
+  }
+
   (@run, @last_slip) = (none, none)
   @selected = selection_in(remembered, @layout, @selected)
   @layout = remembered

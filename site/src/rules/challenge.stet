@@ -34,6 +34,10 @@ pub fn Challenge.from_answer(take answer: Layout) -> Challenge? {
 }
 
 pub fn is_hand(cards: [Card]) -> Bool {
+  claim result
+    == (5 <= cards.size <= 6
+      and every later in 0..cards.size, earlier in 0..later { cards[earlier] != cards[later] })
+
   5 <= cards.size <= 6 and cards.all(card => cards.count(other => other == card) == 1)
 }
 
