@@ -4,7 +4,7 @@ import router
 import storage
 import widgets/toasts
 import ./play/commands { Action }
-import ./play/hints { Hints }
+import ./play/hints { Hinting }
 import ./play/play { Play }
 import ./play/progress { Progress }
 import ./play/puzzle { Puzzle, seed_count }
@@ -18,7 +18,7 @@ import ./rules/judge
 // It's none while the draft is open.
 pub var current: Puzzle? = :numbered(1)
 pub var play = Play(campaign.numbered(1))
-pub var hints = Hints.unused
+pub var hinting = Hinting(:unused)
 
 live saved = storage.slot(
   "only-these-pips",
@@ -38,6 +38,7 @@ fn read_draft(text: Str) -> Text? {
 
 pub live progress = @saved.value
 
+pub live hints = @hinting.showing
 pub live layout = @play.shown()
 pub live survey = judge.survey(@layout)
 pub live review = if @play.is_draft() { some(fairness.review(@layout)) } else { none }
@@ -65,16 +66,16 @@ pub fn run(action: Action) { act(it => commands.apply(edit it, action)) }
 pub fn take_hint() {
   claim save called
 
-  @hints = @hints.next()
+  @hinting = @hinting.next()
   save()
 }
 
 pub fn save() {
   claim if old @current is not none and not old @play.is_draft() { Progress.record called }
 
-  (table, used) = (@play.layout, @hints)
+  (table, known) = (@play.layout, @hinting)
   if (@current, @play.challenge?.goal) is (some(puzzle), some(goal)) {
-    @saved.change(it => it.record(puzzle, table, goal, used))
+    @saved.change(it => it.record(puzzle, table, goal, known))
   } else {
     @saved_draft.set(code.write(table))
   }
@@ -102,7 +103,7 @@ pub fn set_aside() {
 // A tab that fell behind would save its old layout over the newer one.
 fn catch_up() {
   (newest, newest_draft, open_puzzle) = (@progress, @saved_draft.value, @current)
-  if open_puzzle is some(puzzle) { @hints = @hints.or_further(newest.hints(puzzle)) }
+  if open_puzzle is some(puzzle) { @hinting = newest.caught_up(puzzle, @hinting) }
   edit go = @play
   left = match go.challenge {
     some(challenge) => newest.layout(open_puzzle else return, challenge.start)
@@ -147,14 +148,14 @@ fn open(puzzle: Puzzle) -> Bool {
   challenge = puzzle.challenge() else return false
   @play = Play(challenge, resumed: @progress.layout(puzzle, challenge.start))
   @current = puzzle
-  @hints = @progress.hints(puzzle)
+  @hinting = @progress.hinting(puzzle)
   true
 }
 
 fn open_draft() {
   @play = Play.drafting(draft.from_code(@saved_draft.value) else draft.first_draft())
   @current = none
-  @hints = :unused
+  @hinting = Hinting(:unused)
 }
 
 // A button that's let go in another window is never reported.

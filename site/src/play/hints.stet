@@ -19,6 +19,35 @@ pub fn Hints.or_further(self, other: Hints) -> Hints {
   if Int(self) >= Int(other) { self } else { other }
 }
 
+// How one challenge's hints stand. Those that are put away still count as taken.
+pub type Hinting {
+  pub readonly taken: Hints,
+  pub readonly showing: Hints,
+  // How often they've been put away. It tells which of two tabs is behind.
+  pub readonly fresh_starts: Size,
+}
+  claim Int(@showing) <= Int(@taken)
+
+// Unless it's told otherwise, all that was taken is showing.
+pub fn Hinting.new(taken: Hints, showing: Hints? = none, fresh_starts: Size = 0) -> Hinting {
+  shown = showing else taken
+  Hinting { taken: taken.or_further(shown), showing: shown, fresh_starts }
+}
+
+pub fn Hinting.next(self) -> Hinting {
+  Hinting(@taken, showing: @showing.next(), fresh_starts: @fresh_starts)
+}
+
+pub fn Hinting.put_away(self) -> Hinting {
+  Hinting { taken: @taken, showing: :unused, fresh_starts: @fresh_starts + 1 }
+}
+
+// Brings together what two tabs know. Only hints asked for since the last fresh start are shown.
+pub fn Hinting.merged(self, other: Hinting) -> Hinting {
+  is_later = (@fresh_starts, Int(@showing)) >= (other.fresh_starts, Int(other.showing))
+  Hinting { ..if is_later { self } else { other }, taken: @taken.or_further(other.taken) }
+}
+
 pub fn pips_to_show(challenge: Challenge, card: Card) -> Int {
   sights(challenge.answer, challenge.in_answer(card)).count(sight => sight == :visible)
 }

@@ -2,6 +2,7 @@ import ../rules/campaign
 import ../rules/cards { deck }
 import ../rules/code
 import ../rules/mat { mat_radius }
+import ./hints { Hinting }
 import ./progress { Progress }
 
 // The first challenge's fan has the 6♥ at the left and the 4♠, which is card 4, on top at the
@@ -172,7 +173,7 @@ test "whatever is done, no card is lost, the table can be saved, and all of it c
   }
 
   var saved = Progress()
-  saved.record(:numbered(19), play.layout, campaign.numbered(19).goal, :unused)
+  saved.record(:numbered(19), play.layout, campaign.numbered(19).goal, Hinting(:unused))
   expect saved.layout(:numbered(19), campaign.numbered(19).start) == play.layout
 
   play.cancel()

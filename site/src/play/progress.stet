@@ -6,7 +6,7 @@ import ../rules/judge { Counts, solves }
 import ../rules/layout { Layout }
 import ../rules/mat { mat_radius }
 import ../rules/stacking { Stacking }
-import ./hints { Hints }
+import ./hints { Hinting, Hints }
 import ./puzzle { Puzzle }
 
 // There's no end to the fresh deals, and every move writes the whole save. Homemade challenges
@@ -24,7 +24,15 @@ pub Medal is Json
 
 // `under` lists the cards that are over this one.
 pub data SavedCard is Json { x: F64, y: F64, degrees: F64, under: List<Int> }
-pub data Attempt is Json { cards: List<SavedCard>, hints: Hints, medal: Medal }
+
+// `hints` are those that were ever taken. An older save has no `showing`, and shows them all.
+pub data Attempt is Json {
+  cards: List<SavedCard>,
+  hints: Hints,
+  medal: Medal,
+  showing: Hints? = none,
+  fresh_starts: Size = 0,
+}
 
 // Both fields know a puzzle by its id.
 pub type Progress { attempts: Map<Text, Attempt> = Map(), last_played: Text = "" }
@@ -64,6 +72,8 @@ pub fn Progress.from_text(text: Str) -> Progress? {
       cards: read_part<List<SavedCard>>(parts, "cards") else [],
       hints: read_part<Hints>(parts, "hints") else :unused,
       medal: read_part<Medal>(parts, "medal") else :unsolved,
+      showing: parts.get("showing").map(_ => read_part<Hints>(parts, "showing") else :unused),
+      fresh_starts: read_part<Size>(parts, "fresh_starts") else 0,
     }
   }
 
@@ -76,13 +86,13 @@ fn read_part<T: Json + Owned>(parts: Parts, name: Str) -> T? {
   json.try_decode<T>((try parts.get(name)).text())
 }
 
-// `hints` are those that this tab knows of. Another tab may have taken more, and they count too.
-pub fn Progress.record(edit self, puzzle: Puzzle, layout: Layout, goal: Counts, hints: Hints) {
-  spec had_no_hint = hints == :unused and old @hints(puzzle) == :unused
+// `known` is what this tab knows of the hints. Another tab may have taken more, or put them away.
+pub fn Progress.record(edit self, puzzle: Puzzle, layout: Layout, goal: Counts, known: Hinting) {
+  spec had_no_hint = known.taken == :unused and old @hints(puzzle) == :unused
   claim (@medal(puzzle) == :unaided)
     == (old @medal(puzzle) == :unaided or (solves(layout, goal) and had_no_hint))
   claim (@medal(puzzle) != :unsolved) == (old @medal(puzzle) != :unsolved or solves(layout, goal))
-  claim Int(@hints(puzzle)) == max(Int(hints), Int(old @hints(puzzle)))
+  claim Int(@hints(puzzle)) == max(Int(known.taken), Int(old @hints(puzzle)))
   claim every number: Number {
     other = Puzzle.numbered(number)
     other == puzzle or identical(@attempts.get(other.id()), (old @attempts).get(other.id()))
@@ -96,14 +106,14 @@ pub fn Progress.record(edit self, puzzle: Puzzle, layout: Layout, goal: Counts, 
   }
 
   id = puzzle.id()
-  taken = hints.or_further(@hints(puzzle))
+  Hinting { taken, showing, fresh_starts } = known.merged(@hinting(puzzle))
   medal = better(@medal(puzzle), earned(taken, solves(layout, goal)))
   deals = @attempts.keys().filter(is_deal)
   is_one_too_many = is_deal(id) and not @attempts.has(id) and deals.size >= deals_kept
 
   // The puzzle is put back at the end, so the first deal is the one that was played longest ago.
   @attempts.retain((other, _) => other != id and not (is_one_too_many and other == deals[0]))
-  @attempts[id] = Attempt { cards: saved_cards(layout), hints: taken, medal }
+  @attempts[id] = Attempt { cards: saved_cards(layout), hints: taken, medal, showing, fresh_starts }
   @last_played = id
 }
 
@@ -135,8 +145,20 @@ pub fn Progress.medal(self, puzzle: Puzzle) -> Medal {
   @attempts.get(puzzle.id())?.medal else :unsolved
 }
 
-pub fn Progress.hints(self, puzzle: Puzzle) -> Hints {
-  @attempts.get(puzzle.id())?.hints else :unused
+pub fn Progress.hinting(self, puzzle: Puzzle) -> Hinting {
+  attempt = @attempts.get(puzzle.id()) else return Hinting(:unused)
+  Hinting(attempt.hints, showing: attempt.showing, fresh_starts: attempt.fresh_starts)
+}
+
+// The hints that were ever taken, whether or not they're showing.
+fn Progress.hints(self, puzzle: Puzzle) -> Hints { @hinting(puzzle).taken }
+
+// What a tab knows of a puzzle's hints, once it has heard of this save.
+pub fn Progress.caught_up(self, puzzle: Puzzle, known: Hinting) -> Hinting {
+  if @attempts.has(puzzle.id()) { return known.merged(@hinting(puzzle)) }
+
+  // Other tabs count a forgotten deal's fresh starts from 0 again, and mustn't seem to be behind.
+  Hinting(known.taken, showing: known.showing)
 }
 
 pub fn Progress.solved_count(self) -> Int {

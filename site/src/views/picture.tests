@@ -2,6 +2,7 @@
 import json
 import test_tabs { BoundingBox, BrowserTab, css, open_blank_tab, open_tab }
 import ../hands { in_sight, is_solved }
+import ../play/hints { Hinting }
 import ../play/progress { Progress }
 import ../rules/campaign { Number }
 import ../rules/cards { Card, Rank, Suit }
@@ -187,7 +188,7 @@ fn open_at_answer(number: Number) -> BrowserTab {
   poses = places.map(at => challenge.answer.poses[at])
   layout = challenge.start.rearranged(poses, stacking) else panic("the answer can't be laid out")
   var progress = Progress()
-  progress.record(:numbered(number), layout, challenge.goal, :unused)
+  progress.record(:numbered(number), layout, challenge.goal, Hinting(:unused))
   tab = open_blank_tab()
   tab.store(:local, "only-these-pips", json.encode(progress))
   tab.visit("/?challenge={number}")

@@ -14,7 +14,7 @@ pub view Victory(puzzle: Puzzle) {
       medal = game.progress.medal(puzzle)
       <p id="star" class="star" class.earned={medal == :unaided}>
         <Icon name={icons.star}/>
-        {wording.star(medal, game.hints)}
+        {wording.star(medal, game.hinting.taken)}
       </p>
     }
     if puzzle is :homemade(_) {
