@@ -70,6 +70,15 @@ pub fn take_hint() {
   save()
 }
 
+pub fn play_afresh() {
+  @hinting = @hinting.put_away()
+  @play.tidy_up()
+  run(:start_over)
+
+  // If the cards were already in the fan, that was no move, and saved nothing.
+  save()
+}
+
 pub fn save() {
   claim if old @current is not none and not old @play.is_draft() { Progress.record called }
 
@@ -103,7 +112,12 @@ pub fn set_aside() {
 // A tab that fell behind would save its old layout over the newer one.
 fn catch_up() {
   (newest, newest_draft, open_puzzle) = (@progress, @saved_draft.value, @current)
-  if open_puzzle is some(puzzle) { @hinting = newest.caught_up(puzzle, @hinting) }
+  if open_puzzle is some(puzzle) {
+    heard = newest.caught_up(puzzle, @hinting)
+    if heard.fresh_starts > @hinting.fresh_starts { @play.tidy_up() }
+    @hinting = heard
+  }
+
   edit go = @play
   left = match go.challenge {
     some(challenge) => newest.layout(open_puzzle else return, challenge.start)

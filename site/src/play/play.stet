@@ -220,6 +220,11 @@ pub fn Play.start_over(edit self) {
   @commit(@start())
 }
 
+// Leaves no card held or selected, and no slip to report, as when a challenge is opened.
+pub fn Play.tidy_up(edit self) {
+  (@grip, @selected, @last_slip) = (none, none, none)
+}
+
 // What a maker can do to a draft's hand. A swap or a removal is of the selected card.
 pub type Revision = add(Card) | swap(Card) | remove | allow_tucks(Bool)
 

@@ -24,6 +24,11 @@
   background: rgb(255 255 255 / 0.07);
 }
 
+/* It has a row of its own, so that taking a hint moves no other button. */
+.afresh {
+  touch-action: manipulation;
+}
+
 /* There's room for either sentence, so that a tuck doesn't move the buttons below. */
 .switch {
   display: grid;

@@ -110,6 +110,12 @@ pub view HistoryTools() {
       </button>
     }
   </div>
+  if game.hints != :unused {
+    <button class="afresh" on.click={game.play_afresh()}>
+      <Icon name={icons.lightbulb_off}/>
+      "Play it afresh"
+    </button>
+  }
 }
 
 // A double click on Hint mustn't give away the answer.
