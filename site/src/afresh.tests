@@ -3,8 +3,10 @@ import random
 import test_tabs { BrowserTab, css, open_blank_tab, open_tab, role }
 import ./hands { copy_answer, hold, in_sight, is_solved, lies_at, pose_of, table_of }
 import ./rules/campaign
+import ./rules/code
 import ./rules/dealer
 import ./rules/geometry { Point }
+import ./rules/samples { draft_a }
 
 with test_tabs
 
@@ -122,12 +124,71 @@ test "a solved deal goes back to its fan, and other challenges and the draft are
   expect is_solved(tab)
   tab.click(afresh)
   expect table_of(tab) == fan and in_sight(tab) == "1 0 1 6"
-  expect not is_solved(tab) and shows_no_hint(tab)
+  expect not is_solved(tab) and shows_no_hint(tab) and tab.is_focused("Hint")
 
   tab.visit("/?challenge=2")
   expect table_of(tab) == second and shows_aims_alone(tab)
   tab.visit("/?draft")
   expect table_of(tab) == draft
+}
+
+test "Start over leaves the hints, and the keys alone put them away and go on to Hint" {
+  tab = open_tab("/?challenge=22")
+  fan = table_of(tab)
+  tab.press_in("Hint", "enter")
+  move_a_card(tab)
+  moved = table_of(tab)
+  tab.press_in("Start over", "enter")
+  expect shows_aims_alone(tab) and table_of(tab) == fan
+  tab.press_in("Answer", "tab")
+  expect tab.is_focused(afresh)
+  tab.press(each("enter", "space"))
+  expect shows_no_hint(tab) and table_of(tab) == fan and tab.is_focused("Hint")
+  tab.press("ctrl+z")
+  expect table_of(tab) == moved and shows_no_hint(tab)
+}
+
+test "holding Enter down doesn't go on to ask for a hint" {
+  tab = open_tab("/?challenge=1")
+  tab.click("Hint")
+  tab.focus(afresh)
+  tab.key_down("enter")
+  tab.key_repeat("enter")
+  tab.key_up("enter")
+  expect shows_no_hint(tab)
+  tab.press("enter")
+  expect shows_aims_alone(tab)
+}
+
+// A phone's page gets shorter as the button goes, which can bring Hint under the pointer.
+test "a double click doesn't go on to ask for a hint" {
+  tab = open_tab("/?challenge=1")
+  tab.resize(320, 640)
+  tab.click("Hint")
+  tab.scroll_by(css(".tools"), 0, 900)
+  pressed = tab.bounding_box(afresh)
+  tab.point_at(afresh, pressed.width - 30.0, 10)
+  tab.double_click(afresh)
+  expect shows_no_hint(tab) and tab.bounding_box("Hint").overlaps(pressed)
+}
+
+test "it fits a phone, and a homemade challenge's link doesn't bring the hints back" {
+  link = "/?challenge=own-{code.write(draft_a())}"
+  tab = open_blank_tab()
+  tab.add_touch_screen()
+  tab.resize(320, 640)
+  tab.visit(link)
+  for button in ["Hint", "Answer", afresh] {
+    box = tab.bounding_box(button)
+    expect box.x >= 0.0 and box.x + box.width <= 320.0 and not tab.overflows_horizontally(button)
+    tab.tap(button)
+    expect not tab.overflows_horizontally(css("html"))
+    expect tab.is_visible(role(:img, "One answer")) == (button == "Answer")
+  }
+
+  expect shows_no_hint(tab)
+  tab.visit(link)
+  expect shows_no_hint(tab)
 }
 
 test "a hint that's been put away still costs the star" {

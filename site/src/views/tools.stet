@@ -104,14 +104,14 @@ pub view HistoryTools() {
       <Icon name={icons.refresh_ccw}/>
     </Tool>
     if not game.play.is_draft() {
-      <button disabled={game.hints == :picture or game.is_solved} on.click={ask_for_hint(event)}>
+      <button id="hint" disabled={game.hints == :picture or game.is_solved} on.click={ask_for_hint(event)}>
         <Icon name={icons.lightbulb}/>
         if game.hints == :unused { "Hint" } else { "Answer" }
       </button>
     }
   </div>
   if game.hints != :unused {
-    <button class="afresh" on.click={game.play_afresh()}>
+    <button class="afresh" on.click={play_afresh()}>
       <Icon name={icons.lightbulb_off}/>
       "Play it afresh"
     </button>
@@ -123,6 +123,11 @@ fn ask_for_hint(event: PointerEvent) {
   if event.click_count > 1 { return }
   game.take_hint()
   if game.hints == :picture { Window.scroll_into_view("coach") }
+}
+
+fn play_afresh() {
+  game.play_afresh()
+  Window.focus("hint")
 }
 
 view Tool(label: Str, action: Action, children: view(), ...button) {
