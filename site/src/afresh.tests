@@ -232,6 +232,12 @@ test "hints that were put away while storage was full stay away, whichever tab s
   expect shows_no_hint(one)
 }
 
+test "How to play mentions it" {
+  tab = open_tab("/")
+  tab.click("How to play")
+  expect tab.has_text(role(:dialog), "Play it afresh puts the hints away")
+}
+
 // The model counts the hints that have been asked for in each puzzle since it was last played
 // afresh.
 test "every tab shows just the hints that were asked for since Play it afresh, in whichever tab" {

@@ -44,6 +44,13 @@ pub view Help(on.close) {
         <strong>"Find"</strong> " a buried card among your cards, and drag the knob at its middle."
       </li>
     </ul>
+    <h3>"Hints"</h3>
+    <p>
+      "Hint says how many pips each card shows in one answer, and Answer shows that answer. Start"
+      " over leaves them showing. " <strong>"Play it afresh"</strong>
+      " puts the hints away and the cards back in the fan. A hint that you've put away still counts"
+      " as taken, so there's no second chance at the star."
+    </p>
     <h3>"Making your own"</h3>
     <p>
       "Make your own, in the list of challenges, opens your draft. There's one, and it's kept while"
