@@ -71,6 +71,8 @@ pub fn take_hint() {
 }
 
 pub fn play_afresh() {
+  claim save called
+
   @hinting = @hinting.put_away()
   @play.tidy_up()
   run(:start_over)

@@ -35,10 +35,16 @@ pub fn Hinting.new(taken: Hints, showing: Hints? = none, fresh_starts: Size = 0)
 }
 
 pub fn Hinting.next(self) -> Hinting {
+  claim result.showing == if @showing == :unused { Hints.counts } else { Hints.picture }
+  claim Int(result.taken) >= Int(@taken) and result.fresh_starts == @fresh_starts
+
   Hinting(@taken, showing: @showing.next(), fresh_starts: @fresh_starts)
 }
 
 pub fn Hinting.put_away(self) -> Hinting {
+  claim result.showing == :unused and result.taken == @taken
+  claim result.fresh_starts > @fresh_starts
+
   Hinting { taken: @taken, showing: :unused, fresh_starts: @fresh_starts + 1 }
 }
 
@@ -46,6 +52,14 @@ pub fn Hinting.put_away(self) -> Hinting {
 pub fn Hinting.merged(self, other: Hinting) -> Hinting {
   is_later = (@fresh_starts, Int(@showing)) >= (other.fresh_starts, Int(other.showing))
   Hinting { ..if is_later { self } else { other }, taken: @taken.or_further(other.taken) }
+}
+
+// A tab that hasn't heard that the hints were put away can't bring them back, whatever it shows.
+pub proof fn hints_stay_away(newest: Hinting, behind: Hinting) {
+  require behind.fresh_starts <= newest.fresh_starts
+  claim if newest.put_away() returns away {
+    behind.merged(away).showing == :unused and away.merged(behind).showing == :unused
+  }
 }
 
 pub fn pips_to_show(challenge: Challenge, card: Card) -> Int {

@@ -222,6 +222,8 @@ pub fn Play.start_over(edit self) {
 
 // Leaves no card held or selected, and no slip to report, as when a challenge is opened.
 pub fn Play.tidy_up(edit self) {
+  claim identical(@layout, old @layout)
+
   (@grip, @selected, @last_slip) = (none, none, none)
 }
 

@@ -93,13 +93,24 @@ pub fn Progress.record(edit self, puzzle: Puzzle, layout: Layout, goal: Counts, 
     == (old @medal(puzzle) == :unaided or (solves(layout, goal) and had_no_hint))
   claim (@medal(puzzle) != :unsolved) == (old @medal(puzzle) != :unsolved or solves(layout, goal))
   claim Int(@hints(puzzle)) == max(Int(known.taken), Int(old @hints(puzzle)))
+
+  // What's showing comes from the side that has heard of more fresh starts, or else has more hints.
+  spec saved = old @hinting(puzzle)
+  claim @hinting(puzzle).fresh_starts == max(known.fresh_starts, saved.fresh_starts)
+  claim if known.fresh_starts == saved.fresh_starts {
+    Int(@hinting(puzzle).showing) == max(Int(known.showing), Int(saved.showing))
+  } else {
+    @hinting(puzzle).showing
+      == if known.fresh_starts > saved.fresh_starts { known.showing } else { saved.showing }
+  }
+
   claim every number: Number {
     other = Puzzle.numbered(number)
     other == puzzle or identical(@attempts.get(other.id()), (old @attempts).get(other.id()))
   }
 
-  // Nor is another deal touched, until 50 have been played.
-  claim if (old @attempts).keys().count(is_deal) < 50 {
+  // Nor is another deal touched, unless this one is new and 50 have been played.
+  claim if (old @attempts).has(puzzle.id()) or (old @attempts).keys().count(is_deal) < 50 {
     every other: Text {
       other == puzzle.id() or identical(@attempts.get(other), (old @attempts).get(other))
     }
@@ -155,6 +166,13 @@ fn Progress.hints(self, puzzle: Puzzle) -> Hints { @hinting(puzzle).taken }
 
 // What a tab knows of a puzzle's hints, once it has heard of this save.
 pub fn Progress.caught_up(self, puzzle: Puzzle, known: Hinting) -> Hinting {
+  claim Int(result.taken) >= Int(known.taken)
+  claim if @attempts.has(puzzle.id()) {
+    result == known.merged(@hinting(puzzle))
+  } else {
+    result.showing == known.showing
+  }
+
   if @attempts.has(puzzle.id()) { return known.merged(@hinting(puzzle)) }
 
   // Other tabs count a forgotten deal's fresh starts from 0 again, and mustn't seem to be behind.

@@ -104,7 +104,11 @@ pub view HistoryTools() {
       <Icon name={icons.refresh_ccw}/>
     </Tool>
     if not game.play.is_draft() {
-      <button id="hint" disabled={game.hints == :picture or game.is_solved} on.click={ask_for_hint(event)}>
+      <button
+        id="hint"
+        disabled={game.hints == :picture or game.is_solved}
+        on.click={ask_for_hint(event)}
+      >
         <Icon name={icons.lightbulb}/>
         if game.hints == :unused { "Hint" } else { "Answer" }
       </button>
