@@ -1,0 +1,94 @@
+// A tuck can leave cards in a row whose ends don't touch. That's a plain stack, and no weave.
+import test_tabs { BrowserTab, css, open_blank_tab, open_tab }
+import ./hands { drag, in_sight, is_solved, lay_on_top, open_draft, request }
+import ./rules/geometry { Point, Pose }
+import ./rules/layout { Layout }
+import ./rules/samples { card_named, tight_weave }
+
+with test_tabs
+
+// Each card is laid upright, so many millimeters right of the mat's middle.
+fn lay_in_a_row(tab: BrowserTab, cards: [(Str, F64)]) {
+  for (name, x) in cards { lay_on_top(tab, card_named(name), Pose.at(x, 0)) }
+}
+
+fn notice(tab: BrowserTab) -> Text { tab.texts(css(".slip")).join("") }
+
+// What shows of challenge 13's 4♥, 4♣ and 7♠.
+fn showing(tab: BrowserTab) -> Text {
+  all = tab.texts(css(".showing"))
+  "{all[0]}, {all[3]}, {all[5]}"
+}
+
+fn open_row_in_13() -> BrowserTab {
+  tab = open_tab("/?challenge=13")
+  lay_in_a_row(tab, [("4♣", 0.0), ("4♥", -40.0), ("7♠", 40.0)])
+  tab.click("4 of clubs")
+  tab.click("Slip over 7 of spades")
+  tab
+}
+
+test "the top card of a row slides over the far end" {
+  set_time_limit(2m)
+  tab = open_row_in_13()
+  if each(false, true) { tab.reload() }
+  expect showing(tab) == "4 of 4, 2 of 4, 4 of 7"
+  drag(tab, Point { x: -40 }, Point { x: -20 })
+  expect showing(tab) == "4 of 4, 0 of 4, 4 of 7" and notice(tab) == ""
+}
+
+test "the ends of a row keep their places in the stack once its middle has gone" {
+  set_time_limit(2m)
+  tab = open_row_in_13()
+  tab.click("To bottom")
+  tab.click("4 of hearts")
+  expect tab.is_disabled("Slip under 7 of spades")
+  drag(tab, Point { x: -40 }, Point { x: 10 })
+  expect showing(tab).starts_with("4 of 4") and notice(tab) == ""
+}
+
+fn make_row(tab: BrowserTab) {
+  lay_in_a_row(tab, [("A♠", -25.0), ("2♠", -25.0), ("4♣", 0.0), ("5♥", -25.0), ("3♦", 40.0)])
+  tab.click("4 of clubs")
+  tab.click("Slip over 3 of diamonds")
+}
+
+// This is that row as an earlier page saved it, with the 3♦ over the 5♥, which it doesn't touch.
+const saved_row = `"AUAR4AHWHQAAAAAAD4A7MPAAAAAAADIDAAAAAAAAAACAP5R4AAAAAAAWBMH2AAAAAAAOKU5ZU4"`
+
+test "a draft with a row is fair, and can be sent" {
+  set_time_limit(2m)
+  is_saved = each(false, true)
+  tab = open_blank_tab()
+  if is_saved { tab.store(:local, "only-these-pips-draft", saved_row) }
+  tab.visit("/?draft")
+  if not is_saved {
+    tab.click("Allow tucks")
+    make_row(tab)
+  }
+
+  asked = "Show exactly 5 hearts, 2 clubs, 3 diamonds and no spades."
+  expect tab.is_visible("It's fair.") and request(tab) == asked
+  tab.click("Copy link")
+  tab.click("Try it")
+  expect tab.is_visible("Homemade challenge") and request(tab) == asked
+  expect (tab.copied() else "").ends_with(tab.address())
+}
+
+test "a challenge that's solved by a row stays solved after a small slide" {
+  set_time_limit(2m)
+  code = "AUAQIAHWHQAAAAAABUAAAAAAAAAAAFQAB6QAAAAAAAPAB5R4AAAAAAA7BD3DYAAAAAACNT6L44"
+  tab = open_tab("/?challenge=own-{code}")
+  make_row(tab)
+  expect is_solved(tab)
+  drag(tab, Point { x: -25 }, Point { x: -22.7 })
+  expect is_solved(tab) and in_sight(tab) == "5 2 3 0" and notice(tab) == ""
+}
+
+test "a real weave's hole still needs room" {
+  (distance, is_fair) = each((33.0, false), (35.0, true))
+  tab = open_draft(tight_weave(distance))
+  expect tab.is_visible("It's fair.") == is_fair
+  expect tab.is_visible("A weave's hole is too small.") == not is_fair
+  expect request(tab) == "Show exactly 1 heart, 1 club, 1 diamond and no spades."
+}
