@@ -1,7 +1,7 @@
 import random
 import ./campaign
 import ./geometry { direction }
-import ./samples { draft_a, tight_weave, upright }
+import ./samples { draft_a, rests_on, scatter, tangle, tight_weave, upright }
 
 // Off the mat, near the rim, partly covered and near an edge.
 fn tally(layout: Layout) -> (Int, Int, Int, Int) {
@@ -60,5 +60,13 @@ test "an answer that's knocked about is called fair just when it makes a challen
     expect review(layout).is_fair() == (Challenge.from_answer(layout) is not none)
     card = rng.below(layout.size())
     layout.place(card, layout.poses[card].shifted(direction(rng.float() * 360.0) * 1.5))
+  }
+}
+
+test "only cards that are woven together are said to be round a hole" {
+  seed = each(0..150)
+  layout = if each(true, false) { scatter(seed) } else { tangle(seed) }
+  for card, flaws in review(layout).flaws {
+    expect not flaws.is_round_tight_hole or rests_on(layout, card, card)
   }
 }

@@ -146,6 +146,14 @@ spec fn restacks_only(card: Int, before: Stacking, after: Stacking) -> Bool {
   }
 }
 
+spec fn keeps_overlaps(before: Layout, card: Int, after: Stacking) -> Bool {
+  require 0 <= card < before.size()
+
+  every other in 0..before.size() {
+    not before.are_touching(card, other) or after.is_over(card, other) == before.is_over(card, other)
+  }
+}
+
 // Slides and spins a card. If that closes the hole in a loop, the card slips under its neighbor.
 pub fn Layout.place(edit self, card: Int, pose: Pose) {
   require 0 <= card < @size()
@@ -155,6 +163,15 @@ pub fn Layout.place(edit self, card: Int, pose: Pose) {
   // It keeps its place in the stack unless it can't, and never rises.
   claim if can_lie(@poses, old @stacking, @allows_tucks) { identical(@stacking, old @stacking) }
   claim never_turns_back(card, :down, old @stacking, @stacking)
+
+  // It passes no card that it overlapped, if any way of meeting the others would avoid that.
+  claim every choice: Stacking {
+    if restacks_only(card, old @stacking, choice)
+        and can_lie(@poses, choice, true)
+        and keeps_overlaps(old self, card, choice) {
+      keeps_overlaps(old self, card, @stacking)
+    }
+  }
 
   @poses[card] = pose
   if @allows_tucks { untie(edit @stacking, @poses, card, :down) }

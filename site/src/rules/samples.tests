@@ -51,3 +51,34 @@ pub fn tangle(seed: Int) -> Layout {
 
   layout
 }
+
+// Five or six cards anywhere on the mat, tucked at random. Most of these are plain stacks, and many
+// have a row whose ends don't touch.
+pub fn scatter(seed: Int) -> Layout {
+  var rng = random.new(seed)
+  size: Size = if rng.chance(0.5) { 5 } else { 6 }
+  var poses = List<Pose>()
+  for _ in 0..size {
+    center = direction(rng.float() * 360.0) * (25.0 + rng.float() * 20.0)
+    poses.push(Pose { center }.spun(center.degrees() + rng.float() * 60.0 - 30.0))
+  }
+
+  var layout = Layout(rng.sample(deck, size), poses, true)
+  for _ in 0..6 {
+    (card, other) = (rng.below(size), rng.below(size))
+    if layout.are_touching(card, other) { layout.tuck(card, :down, other) }
+  }
+
+  layout
+}
+
+// Whether one card lies on another, or on a card that does, and so on. One that rests on itself is
+// in a weave. This tries every path, so that it shares nothing with the code that it checks.
+pub fn rests_on(layout: Layout, upper: Int, lower: Int, tried: [Int] = []) -> Bool {
+  layout.positions().any(next => {
+    layout.is_over(upper, next)
+      and not tried.has(next)
+      and layout.are_touching(upper, next)
+      and (next == lower or rests_on(layout, next, lower, tried: tried + [next]))
+  })
+}
