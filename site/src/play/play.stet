@@ -200,18 +200,22 @@ pub fn Play.tuck(edit self, other: Int) {
   @commit(next, slip: slip_between(@layout, next, card, way, asked: other))
 }
 
+// There's nothing to report if the card only met others, and passed none that it overlapped.
 fn slip_between(before: Layout, after: Layout, card: Int, way: Way, asked: Int? = none) -> Slip? {
   past = after.positions().filter(other => {
-    asked != other and after.is_over(card, other) != before.is_over(card, other)
+    asked != other
+      and has_passed(after.stacking, card, way, other)
+      and not has_passed(before.stacking, card, way, other)
   })
 
-  if past.is_empty() { none } else { Slip { card, way, past } }
+  if past.any(other => before.are_touching(card, other)) { Slip { card, way, past } } else { none }
 }
 
 fn both_slips(take earlier: Slip?, take later: Slip?) -> Slip? {
   first = earlier else return later
   second = later else return first
-  Slip { ..second, past: (first.past + second.past).sorted() }
+  more = second.past.filter(other => not first.past.has(other))
+  Slip { ..second, past: (first.past + more).sorted() }
 }
 
 pub fn Play.start_over(edit self) {

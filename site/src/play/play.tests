@@ -232,21 +232,39 @@ fn undone(play: Play) -> Layout {
   earlier.layout
 }
 
+// A card that it comes upon in the same step as it passes another may be named too.
 test "a slide names every card that it has gone under, until the next move" (sweeps: List<Sweep>) {
   woven = solved(19)
   var play = Play(campaign.numbered(19), resumed: woven.layout)
+  var passed = Set<(Int, Int)>(), met = Set<(Int, Int)>()
   for sweep in sweeps {
     play.select(sweep.card)
-    for _ in 0..sweep.steps {
-      take_step(edit play, sweep)
-      before = undone(play)
+    for half in 0..sweep.steps * 2 {
+      before = copy play.layout
+      if half % 2 == 0 {
+        play.nudge(Point { x: F64(sweep.x), y: F64(sweep.y) })
+      } else {
+        play.spin(F64(sweep.degrees))
+      }
+
+      if undone(play) == before { (passed, met) = (Set(), Set()) }
       for upper in 0..6 {
-        passed = before.positions().filter(lower => {
-          before.is_over(upper, lower) and not play.layout.is_over(upper, lower)
-        })
+        for lower in play.layout.cards_over(upper) {
+          if not play.layout.are_touching(upper, lower) { continue }
+          if not before.are_touching(upper, lower) {
+            met.add((upper, lower))
+          } else if before.is_over(upper, lower) {
+            passed.add((upper, lower))
+          }
+        }
 
         said = if play.last_slip is some(slip) and slip.card == upper { slip.past } else { [] }
-        expect said == passed
+        gone_under = before.positions().filter(lower => passed.has((upper, lower)))
+        named = before.positions().filter(lower => {
+          gone_under.has(lower) or (met.has((upper, lower)) and said.has(lower))
+        })
+
+        expect said == if gone_under.is_empty() { [] } else { named }
       }
     }
   }

@@ -150,7 +150,8 @@ spec fn keeps_overlaps(before: Layout, card: Int, after: Stacking) -> Bool {
   require 0 <= card < before.size()
 
   every other in 0..before.size() {
-    not before.are_touching(card, other) or after.is_over(card, other) == before.is_over(card, other)
+    not before.are_touching(card, other)
+      or after.is_over(card, other) == before.is_over(card, other)
   }
 }
 
@@ -160,9 +161,14 @@ pub fn Layout.place(edit self, card: Int, pose: Pose) {
   claim moves_only(card, old self, self) and identical(@poses[card], pose)
   claim if not @allows_tucks { identical(@stacking, old @stacking) }
 
-  // It keeps its place in the stack unless it can't, and never rises.
+  // It keeps its place in the stack unless it can't, and never rises past a card that it
+  // overlapped.
   claim if can_lie(@poses, old @stacking, @allows_tucks) { identical(@stacking, old @stacking) }
-  claim never_turns_back(card, :down, old @stacking, @stacking)
+  claim every other in 0..@size() {
+    if (old self).are_touching(card, other) and (old self).is_over(other, card) {
+      @is_over(other, card)
+    }
+  }
 
   // It passes no card that it overlapped, if any way of meeting the others would avoid that.
   claim every choice: Stacking {
@@ -173,9 +179,30 @@ pub fn Layout.place(edit self, card: Int, pose: Pose) {
     }
   }
 
+  was_apart = List.filled_by(@size(), other => other != card and not @are_touching(card, other))
   @poses[card] = pose
-  if @allows_tucks { untie(edit @stacking, @poses, card, :down) }
+  if @allows_tucks {
+    ride_up(edit @stacking, @poses, card, was_apart)
+    untie(edit @stacking, @poses, card, :down)
+  }
+
   proof new_knots_have_the_card(old self, card, @poses, @stacking)
+}
+
+// A card that lies on another rides over whatever that one lies on. The stacking may say otherwise,
+// but between cards that were apart, it had nothing to go by.
+fn ride_up(edit stacking: Stacking, poses: [Pose], card: Int, was_apart: [Bool]) {
+  require 0 <= card < poses.size and was_apart.size == poses.size and not was_apart[card]
+
+  var lowest = copy stacking
+  for other, is_free in was_apart {
+    if is_free { lowest.put_over(other, card) }
+  }
+
+  untie(edit lowest, poses, card, :up)
+  for other, is_free in was_apart {
+    if is_free and lowest.is_over(card, other) { stacking.put_over(card, other) }
+  }
 }
 
 pub type Way = up | down
