@@ -7,6 +7,7 @@ import ../rules/draft
 import ../rules/geometry { Point, Pose }
 import ../rules/judge { solves }
 import ../rules/layout { Layout, Way, has_passed, moves_only }
+import ../rules/weave { straightened }
 import ./grip { Grip, Hold, held_by_rim, knob_reach, spin_knobs, spun_in_place }
 
 // A card that had to pass others, unasked, because real cards can't go through each other.
@@ -70,14 +71,17 @@ fn Play.resting(self, pose: Pose) -> Pose {
 pub fn Play.shown(self) -> Layout {
   claim moves_only_selected(self, result)
 
-  var shown = @layout
-  if @grip is some(grip) and grip.has_moved { shown.place(grip.card, @resting(grip.pose())) }
+  grip = @grip else return @layout
+  if not grip.has_moved { return @layout }
+  var shown = straightened(@layout)
+  shown.place(grip.card, @resting(grip.pose()))
   shown
 }
 
+// A move starts from the straightened layout, so that a plain stack moves as one.
 spec fn moves_only_selected(before: Play, after: Layout) -> Bool {
-  card = before.selected else return identical(after, before.layout)
-  moves_only(card, before.layout, after)
+  identical(after, before.layout)
+    or (before.selected is some(card) and moves_only(card, straightened(before.layout), after))
 }
 
 // A card stays selected while it's moved, until a move turns an unsolved layout into a solved one.
@@ -182,7 +186,7 @@ pub fn Play.restack(edit self, way: Way) {
   }
 
   card = @free_card() else return
-  var next = @layout
+  var next = straightened(@layout)
   next.restack(card, way)
   @commit(next)
 }
@@ -195,13 +199,14 @@ pub fn Play.tuck(edit self, other: Int) {
   card = @free_card() else return
   if not (0 <= other < @layout.size()) or not @layout.are_touching(card, other) { return }
   way: Way = if @layout.is_over(card, other) { :down } else { :up }
-  var next = @layout
+  var next = straightened(@layout)
   next.tuck(card, way, other)
   @commit(next, slip: slip_between(@layout, next, card, way, asked: other))
 }
 
 // There's nothing to report if the card only met others, and passed none that it overlapped.
-fn slip_between(before: Layout, after: Layout, card: Int, way: Way, asked: Int? = none) -> Slip? {
+fn slip_between(from: Layout, after: Layout, card: Int, way: Way, asked: Int? = none) -> Slip? {
+  before = straightened(from)
   past = after.positions().filter(other => {
     asked != other
       and has_passed(after.stacking, card, way, other)
@@ -306,7 +311,7 @@ fn Play.free_card(self) -> Int? {
 fn Play.step(edit self, card: Int, pose: Pose) {
   proved require @free_card() == card
 
-  var next = @layout
+  var next = straightened(@layout)
   next.place(card, @resting(pose))
   @commit(next, slip: slip_between(@layout, next, card, :down), run: :steps(card))
 }

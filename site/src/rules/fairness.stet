@@ -5,6 +5,7 @@ import ./judge { sights, solves, survey }
 import ./layout { Layout }
 import ./mat { is_on_mat, overhang }
 import ./slack { has_slack, is_tight_loop, slack }
+import ./weave { are_woven }
 
 // What's amiss with one card, beyond what its Finding says. `near_edge` is in the order of its
 // pips.
@@ -62,7 +63,7 @@ fn is_round_tight_hole(layout: Layout, card: Int) -> Bool {
       for c in 0..a {
         if not [a, b, c].has(card) or not layout.stacking.is_loop(a, b, c) { continue }
         grown = [a, b, c].map(at => Footprint { pose: layout.poses[at], margin: slack })
-        if share_ground(grown) { return true }
+        if share_ground(grown) and are_woven(layout, a, b, c) { return true }
       }
     }
   }

@@ -115,8 +115,10 @@ pub fn Layout.cards_over(self, card: Int) -> List<Int> {
   @positions().filter(other => @is_over(other, card))
 }
 
+// Here too, the cards are taken in a fixed order.
 pub fn Layout.are_touching(self, a: Int, b: Int) -> Bool {
-  a != b and share_ground([Footprint { pose: @poses[a] }, Footprint { pose: @poses[b] }])
+  (first, last) = (@poses[min(a, b)], @poses[max(a, b)])
+  a != b and share_ground([Footprint { pose: first }, Footprint { pose: last }])
 }
 
 // The card that shows at this spot.

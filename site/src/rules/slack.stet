@@ -3,6 +3,7 @@ import ./footprint { Footprint, share_ground }
 import ./judge { sights }
 import ./layout { Layout }
 import ./mat { overhang }
+import ./weave { are_woven }
 
 // Any one card can be out of place by this many millimeters, or all of them by half as many.
 pub const slack = 2.5
@@ -37,7 +38,7 @@ fn pips_are_steady(layout: Layout, card: Int) -> Bool {
   not crowded.has(:partial) and crowded == sights(layout, card, margin: -slack)
 }
 
-// A loop comes undone if the hole in its middle closes.
+// A weave comes undone if the hole in its middle closes.
 fn loops_stay_open(layout: Layout, a: Int) -> Bool {
   require 0 <= a < layout.size()
   claim result == every b in 0..a, c in 0..a { not is_tight_loop(layout, a, b, c) }
@@ -46,7 +47,7 @@ fn loops_stay_open(layout: Layout, a: Int) -> Bool {
     for c in 0..a {
       if not layout.stacking.is_loop(a, b, c) { continue }
       grown = [a, b, c].map(card => Footprint { pose: layout.poses[card], margin: slack })
-      if share_ground(grown) { return false }
+      if share_ground(grown) and are_woven(layout, a, b, c) { return false }
     }
   }
 
@@ -60,4 +61,5 @@ pub spec fn is_tight_loop(layout: Layout, a: Int, b: Int, c: Int) -> Bool {
     and layout.is_over(b, c)
     and layout.is_over(c, a)
     and share_ground([a, b, c].map(card => Footprint { pose: layout.poses[card], margin: 2.5 }))
+    and are_woven(layout, a, b, c)
 }
