@@ -24,6 +24,9 @@ pub type Play {
   pub readonly selected: Int? = none,
   pub readonly last_slip: Slip? = none,
   grip: Grip? = none,
+  // The table at the latest point of a drag that closed no hole. The card goes on from there, so it
+  // stays over or under those that it has met on the way.
+  so_far: Layout? = none,
   history: undo.History<Layout> = undo.History<Layout>.new(),
   run: Run? = none,
 }
@@ -31,6 +34,9 @@ pub type Play {
   claim every method { identical(@challenge, old @challenge) }
   claim if @selected is some(card) { 0 <= card < @layout.size() }
   claim if @grip is some(grip) { @selected == grip.card }
+  claim if @grip is some(grip) and @so_far is some(table) {
+    moves_only(grip.card, straightened(@layout), table)
+  }
 
 // The layout has the challenge's own cards, and its leave to tuck. A draft can have any hand.
 pub spec fn is_layout_for(challenge: Challenge?, layout: Layout) -> Bool {
@@ -73,9 +79,19 @@ pub fn Play.shown(self) -> Layout {
 
   grip = @grip else return @layout
   if not grip.has_moved { return @layout }
-  var shown = straightened(@layout)
+  var shown = @dragged_from()
   shown.place(grip.card, @resting(grip.pose()))
   shown
+}
+
+fn Play.dragged_from(self) -> Layout { @so_far else straightened(@layout) }
+
+// A hole that's closed in passing opens again, unless the card is let go there.
+fn Play.follow_grip(edit self) {
+  grip = @grip else return
+  if not grip.has_moved { return }
+  shown = @shown()
+  if slip_between(@dragged_from(), shown, grip.card, :down) is none { @so_far = shown }
 }
 
 // A move starts from the straightened layout, so that a plain stack moves as one.
@@ -120,7 +136,7 @@ pub fn Play.press(edit self, pointer: Int, at: Point) {
 
   if edit @grip is some(grip) { return grip.add_pointer(pointer, at) }
   target = @target_at(at)
-  @selected = target.map(((card, _)) => card)
+  (@selected, @so_far) = (target.map(((card, _)) => card), none)
   @grip = target.map(((card, hold)) => Grip(card, @layout.poses[card], hold, pointer, at))
 }
 
@@ -138,6 +154,7 @@ pub fn Play.drag(edit self, pointer: Int, to: Point) {
   claim identical(@layout, old @layout)
 
   if edit @grip is some(grip) { grip.move_pointer(pointer, to) }
+  @follow_grip()
 }
 
 pub fn Play.release(edit self, pointer: Int) {
@@ -149,7 +166,7 @@ pub fn Play.release(edit self, pointer: Int) {
   card = grip.card
   dropped = @shown()
   @grip = none
-  @commit(dropped, slip: slip_between(@layout, dropped, card, :down))
+  @commit(dropped, slip: slip_between(@dragged_from(), dropped, card, :down))
 }
 
 // Puts a held card back where it was.
@@ -171,7 +188,11 @@ pub fn Play.spin(edit self, degrees: F64) {
   claim moves_only_selected(old self, @layout)
   claim keeps_selection(old self, self)
 
-  if edit @grip is some(grip) { return grip.spin(degrees) }
+  if edit @grip is some(grip) {
+    grip.spin(degrees)
+    return @follow_grip()
+  }
+
   card = @selected else return
   @step(card, spun_in_place(@layout.poses[card], degrees))
 }
@@ -199,14 +220,14 @@ pub fn Play.tuck(edit self, other: Int) {
   card = @free_card() else return
   if not (0 <= other < @layout.size()) or not @layout.are_touching(card, other) { return }
   way: Way = if @layout.is_over(card, other) { :down } else { :up }
-  var next = straightened(@layout)
+  before = straightened(@layout)
+  var next = before
   next.tuck(card, way, other)
-  @commit(next, slip: slip_between(@layout, next, card, way, asked: other))
+  @commit(next, slip: slip_between(before, next, card, way, asked: other))
 }
 
 // There's nothing to report if the card only met others, and passed none that it overlapped.
-fn slip_between(from: Layout, after: Layout, card: Int, way: Way, asked: Int? = none) -> Slip? {
-  before = straightened(from)
+fn slip_between(before: Layout, after: Layout, card: Int, way: Way, asked: Int? = none) -> Slip? {
   past = after.positions().filter(other => {
     asked != other
       and has_passed(after.stacking, card, way, other)
@@ -311,9 +332,10 @@ fn Play.free_card(self) -> Int? {
 fn Play.step(edit self, card: Int, pose: Pose) {
   proved require @free_card() == card
 
-  var next = straightened(@layout)
+  before = straightened(@layout)
+  var next = before
   next.place(card, @resting(pose))
-  @commit(next, slip: slip_between(@layout, next, card, :down), run: :steps(card))
+  @commit(next, slip: slip_between(before, next, card, :down), run: :steps(card))
 }
 
 fn Play.commit(edit self, take next: Layout, take slip: Slip? = none, run: Run? = none) {

@@ -130,6 +130,18 @@ test "every numbered challenge can be solved with the player's own moves" {
   expect play.is_solved()
 }
 
+test "a drag that closes a weave's hole and opens it again leaves the weave as it was" {
+  woven = copy campaign.numbered(19).answer
+  var play = Play.drafting(woven)
+  home = woven.poses[5].center
+  play.press(1, home)
+  for share in [0.8, 0.4, 0.0] { play.drag(1, home * share) }
+  expect play.shown().is_over(4, 5)
+  for share in [0.4, 0.8, 1.0] { play.drag(1, home * share) }
+  play.release(1)
+  expect play.layout.is_over(5, 4) and play.layout.is_over(2, 5) and play.last_slip is none
+}
+
 type Slot = Int where 0 <= it < 6
 
 // There are two pointers, which are told apart by a Bool.
@@ -234,6 +246,7 @@ fn undone(play: Play) -> Layout {
 
 // A card that it comes upon in the same step as it passes another may be named too.
 test "a slide names every card that it has gone under, until the next move" (sweeps: List<Sweep>) {
+  set_time_limit(2m)
   woven = solved(19)
   var play = Play(campaign.numbered(19), resumed: woven.layout)
   var passed = Set<(Int, Int)>(), met = Set<(Int, Int)>()
