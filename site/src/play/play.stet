@@ -34,6 +34,9 @@ pub type Play {
   claim every method { identical(@challenge, old @challenge) }
   claim if @selected is some(card) { 0 <= card < @layout.size() }
   claim if @grip is some(grip) { @selected == grip.card }
+  claim if @grip is not none and @so_far is some(table) {
+    table.cards == @layout.cards and table.allows_tucks == @layout.allows_tucks
+  }
   claim if @grip is some(grip) and @so_far is some(table) {
     moves_only(grip.card, straightened(@layout), table)
   }
@@ -76,6 +79,7 @@ fn Play.resting(self, pose: Pose) -> Pose {
 // What's on the table at this moment.
 pub fn Play.shown(self) -> Layout {
   claim moves_only_selected(self, result)
+  claim result.cards == @layout.cards and result.allows_tucks == @layout.allows_tucks
 
   grip = @grip else return @layout
   if not grip.has_moved { return @layout }
@@ -165,8 +169,9 @@ pub fn Play.release(edit self, pointer: Int) {
   if not grip.remove_pointer(pointer) { return }
   card = grip.card
   dropped = @shown()
+  slip = slip_between(@dragged_from(), dropped, card, :down)
   @grip = none
-  @commit(dropped, slip: slip_between(@dragged_from(), dropped, card, :down))
+  @commit(dropped, slip: slip)
 }
 
 // Puts a held card back where it was.

@@ -1,11 +1,9 @@
 // Says why a layout makes no challenge, for someone who's making one.
 import ./challenge { Challenge, fan_of, is_hand }
-import ./footprint { Footprint, share_ground }
 import ./judge { sights, solves, survey }
 import ./layout { Layout }
 import ./mat { is_on_mat, overhang }
-import ./slack { has_slack, is_tight_loop, slack }
-import ./weave { are_woven }
+import ./slack { has_slack, has_tight_hole, is_tight_loop, slack }
 
 // What's amiss with one card, beyond what its Finding says. `near_edge` is in the order of its
 // pips.
@@ -59,11 +57,21 @@ fn is_round_tight_hole(layout: Layout, card: Int) -> Bool {
   }
 
   for a in 0..layout.size() {
+    invariant every x in 0..a, y in 0..x, z in 0..x {
+      not ((card == x or card == y or card == z) and is_tight_loop(layout, x, y, z))
+    }
+
     for b in 0..a {
+      invariant every y in 0..b, z in 0..a {
+        not ((card == a or card == y or card == z) and is_tight_loop(layout, a, y, z))
+      }
+
       for c in 0..a {
-        if not [a, b, c].has(card) or not layout.stacking.is_loop(a, b, c) { continue }
-        grown = [a, b, c].map(at => Footprint { pose: layout.poses[at], margin: slack })
-        if share_ground(grown) and are_woven(layout, a, b, c) { return true }
+        invariant every z in 0..c {
+          not ((card == a or card == b or card == z) and is_tight_loop(layout, a, b, z))
+        }
+
+        if (card == a or card == b or card == c) and has_tight_hole(layout, a, b, c) { return true }
       }
     }
   }

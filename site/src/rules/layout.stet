@@ -183,28 +183,117 @@ pub fn Layout.place(edit self, card: Int, pose: Pose) {
 
   was_apart = List.filled_by(@size(), other => other != card and not @are_touching(card, other))
   @poses[card] = pose
-  if @allows_tucks {
-    ride_up(edit @stacking, @poses, card, was_apart)
-    untie(edit @stacking, @poses, card, :down)
+  if @allows_tucks { fit_in(edit @stacking, @poses, card, was_apart) }
+  prove every choice: Stacking {
+    (restacks_only(card, old @stacking, choice) and keeps_overlaps(old self, card, choice))
+      == changes_only(card, was_apart, old @stacking, choice)
+  }
+
+  prove every choice: Stacking {
+    if can_lie(@poses, choice, true) { is_untied(@poses, choice, card) }
   }
 
   proof new_knots_have_the_card(old self, card, @poses, @stacking)
 }
 
-// A card that lies on another rides over whatever that one lies on. The stacking may say otherwise,
-// but between cards that were apart, it had nothing to go by.
-fn ride_up(edit stacking: Stacking, poses: [Pose], card: Int, was_apart: [Bool]) {
+// Fits a card that has been slid in among the others. It rides over whatever the cards beneath it
+// lie on, even if the stacking says otherwise of a card that it was apart from. If that leaves it
+// in a knot, it has closed a hole, and sinks.
+fn fit_in(edit stacking: Stacking, poses: [Pose], card: Int, was_apart: [Bool]) {
   require 0 <= card < poses.size and was_apart.size == poses.size and not was_apart[card]
+  claim every b in 0..poses.size, c in 0..poses.size {
+    not is_knot(poses, stacking, true, card, b, c)
+  }
 
-  var lowest = copy stacking
+  claim restacks_only(card, old stacking, stacking)
+  claim if can_lie(poses, old stacking, true) { identical(stacking, old stacking) }
+  claim every other, is_free in was_apart {
+    if not is_free and (old stacking).is_over(other, card) { stacking.is_over(other, card) }
+  }
+
+  claim every choice: Stacking {
+    if changes_only(card, was_apart, old stacking, choice) and is_untied(poses, choice, card) {
+      changes_only(card, was_apart, old stacking, stacking)
+    }
+  }
+
+  if find_knot(stacking, poses, true, card) is none { return }
+  lowest = lowest_fit(stacking, poses, card, was_apart)
   for other, is_free in was_apart {
+    invariant changes_only(card, was_apart, old stacking, stacking)
+    invariant every done in 0..other {
+      if was_apart[done] and lowest.is_over(card, done) { stacking.is_over(card, done) }
+    }
+
+    if is_free and lowest.is_over(card, other) { stacking.put_over(card, other) }
+  }
+
+  spec raised = stacking
+  untie(edit stacking, poses, card, :down)
+  prove if changes_only(card, was_apart, old stacking, lowest) {
+    leads_to(poses.size, card, :down, raised, lowest)
+  }
+
+  prove if changes_only(card, was_apart, old stacking, lowest) {
+    leads_to(poses.size, card, :down, stacking, lowest)
+  }
+
+  prove if changes_only(card, was_apart, old stacking, lowest) {
+    changes_only(card, was_apart, old stacking, stacking)
+  }
+}
+
+// How low a card could lie, and still be over all of those that it lay on.
+fn lowest_fit(stacking: Stacking, poses: [Pose], card: Int, was_apart: [Bool]) -> Stacking {
+  require 0 <= card < poses.size and was_apart.size == poses.size and not was_apart[card]
+  claim is_untied(poses, result, card)
+  claim every choice: Stacking {
+    if changes_only(card, was_apart, stacking, choice) and is_untied(poses, choice, card) {
+      changes_only(card, was_apart, stacking, result)
+    }
+  }
+
+  var lowest = stacking
+  for other, is_free in was_apart {
+    invariant changes_only(card, was_apart, stacking, lowest)
+    invariant every done in 0..other { not was_apart[done] or lowest.is_over(done, card) }
+
     if is_free { lowest.put_over(other, card) }
   }
 
+  spec sunk = lowest
   untie(edit lowest, poses, card, :up)
-  for other, is_free in was_apart {
-    if is_free and lowest.is_over(card, other) { stacking.put_over(card, other) }
+  prove every choice: Stacking {
+    if changes_only(card, was_apart, stacking, choice) {
+      leads_to(poses.size, card, :up, sunk, choice)
+    }
   }
+
+  prove every choice: Stacking {
+    if changes_only(card, was_apart, stacking, choice) and is_untied(poses, choice, card) {
+      leads_to(poses.size, card, :up, lowest, choice)
+    }
+  }
+
+  lowest
+}
+
+// Nothing differs but the card's order with those that are marked.
+spec fn changes_only(card: Int, marked: [Bool], before: Stacking, after: Stacking) -> Bool {
+  restacks_only(card, before, after) and every other in 0..marked.size {
+    marked[other] or after.is_over(card, other) == before.is_over(card, other)
+  }
+}
+
+spec fn is_untied(poses: [Pose], stacking: Stacking, card: Int) -> Bool {
+  every b in 0..poses.size, c in 0..poses.size { not is_tied(poses, stacking, card, b, c) }
+}
+
+// A knot, said in a way that needs no proof that the geometry returns.
+spec fn is_tied(poses: [Pose], stacking: Stacking, a: Int, b: Int, c: Int) -> Bool {
+  opaque
+
+  stacking.is_loop(a, b, c) and all_meet(poses, a, b, c) returns _ and all_meet(poses, a, b, c)
 }
 
 pub type Way = up | down
@@ -290,16 +379,30 @@ fn untie(edit stacking: Stacking, poses: [Pose], card: Int, way: Way) {
     not is_knot(poses, stacking, true, card, b, c)
   }
 
+  claim is_untied(poses, stacking, card)
   claim restacks_only(card, old stacking, stacking)
   claim never_turns_back(card, way, old stacking, stacking)
   claim if can_lie(poses, old stacking, true) { identical(stacking, old stacking) }
+  claim goes_no_further(poses, card, way, old stacking, stacking)
   claim terminates
 
   while find_knot(stacking, poses, true, card) is some((below, above)) {
+    invariant restacks_only(card, old stacking, stacking)
+    invariant never_turns_back(card, way, old stacking, stacking)
+    invariant if can_lie(poses, old stacking, true) { identical(stacking, old stacking) }
+    invariant goes_no_further(poses, card, way, old stacking, stacking)
     decreases range_list(0, poses.size).count(other => not has_passed(stacking, card, way, other))
 
     spec before = stacking
     next = if way == :up { above } else { below }
+    prove every rival: Stacking {
+      if leads_to(poses.size, card, way, before, rival) and is_untied(poses, rival, card) {
+        has_passed(rival, card, way, next)
+      }
+    } by {
+      only_way_out(poses, card, way, before, rival, below, above)
+    }
+
     pass(edit stacking, card, way, next)
     proof count_differs_at(
       range_list(0, poses.size),
@@ -310,6 +413,53 @@ fn untie(edit stacking: Stacking, poses: [Pose], card: Int, way: Way) {
   }
 }
 
+// Whether the card could get from one stacking to the other, by going this way.
+spec fn leads_to(size: Size, card: Int, way: Way, from: Stacking, to: Stacking) -> Bool {
+  restacks_only(card, from, to) and every other in 0..size {
+    if has_passed(from, card, way, other) { has_passed(to, card, way, other) }
+  }
+}
+
+// Every other way of going on, until the card is in no knot, passes all of the same cards.
+spec fn goes_no_further(
+  poses: [Pose],
+  card: Int,
+  way: Way,
+  before: Stacking,
+  after: Stacking,
+) -> Bool {
+  require 0 <= card < poses.size
+
+  every rival: Stacking {
+    if leads_to(poses.size, card, way, before, rival) and is_untied(poses, rival, card) {
+      leads_to(poses.size, card, way, after, rival)
+    }
+  }
+}
+
+// A card that goes on one way can only leave a knot by passing the neighbor that's on that side.
+proof fn only_way_out(
+  poses: [Pose],
+  card: Int,
+  way: Way,
+  before: Stacking,
+  after: Stacking,
+  below: Int,
+  above: Int,
+) {
+  require 0 <= card < poses.size and 0 <= below < poses.size and 0 <= above < poses.size
+  require is_tied(poses, before, card, below, above)
+  claim if leads_to(poses.size, card, way, before, after) and is_untied(poses, after, card) {
+    has_passed(after, card, way, if way == :up { above } else { below })
+  }
+
+  if leads_to(poses.size, card, way, before, after) and is_untied(poses, after, card) {
+    prove not is_tied(poses, after, card, below, above)
+    prove after.is_over(below, above)
+    prove has_passed(after, card, way, if way == :up { below } else { above })
+  }
+}
+
 // Finds two cards that make a knot with this one: the one that's below it, and the one above.
 fn find_knot(stacking: Stacking, poses: [Pose], allows_tucks: Bool, card: Int) -> (Int, Int)? {
   require 0 <= card < poses.size
@@ -317,6 +467,13 @@ fn find_knot(stacking: Stacking, poses: [Pose], allows_tucks: Bool, card: Int) -
     0 <= below < poses.size
       and 0 <= above < poses.size
       and is_knot(poses, stacking, allows_tucks, card, below, above)
+  }
+
+  claim if allows_tucks {
+    match result {
+      some((below, above)) => is_tied(poses, stacking, card, below, above)
+      none => is_untied(poses, stacking, card)
+    }
   }
 
   claim if result is none {

@@ -45,16 +45,25 @@ fn loops_stay_open(layout: Layout, a: Int) -> Bool {
 
   for b in 0..a {
     for c in 0..a {
-      if not layout.stacking.is_loop(a, b, c) { continue }
-      grown = [a, b, c].map(card => Footprint { pose: layout.poses[card], margin: slack })
-      if share_ground(grown) and are_woven(layout, a, b, c) { return false }
+      if has_tight_hole(layout, a, b, c) { return false }
     }
   }
 
   true
 }
 
+pub fn has_tight_hole(layout: Layout, a: Int, b: Int, c: Int) -> Bool {
+  require 0 <= a < layout.size() and 0 <= b < layout.size() and 0 <= c < layout.size()
+  claim result == is_tight_loop(layout, a, b, c)
+
+  if not layout.stacking.is_loop(a, b, c) { return false }
+  grown = [a, b, c].map(card => Footprint { pose: layout.poses[card], margin: slack })
+  share_ground(grown) and are_woven(layout, a, b, c)
+}
+
 pub spec fn is_tight_loop(layout: Layout, a: Int, b: Int, c: Int) -> Bool {
+  opaque
+
   require [a, b, c].all(card => 0 <= card < layout.size())
 
   layout.is_over(a, b)

@@ -3,6 +3,7 @@
 // The stacking has an order even for two cards that are apart, and a tuck can leave that at odds
 // with the cards between them. Only cards that overlap can make a weave.
 import ./layout { Layout }
+import ./stacking { Stacking }
 
 // Which cards rest on which, directly or by way of others.
 type Chains { size: Size, pairs: Set<(Int, Int)> = Set() }
@@ -34,19 +35,27 @@ pub fn are_woven(layout: Layout, a: Int, b: Int, c: Int) -> Bool {
   chains.has(a, b) and chains.has(b, c) and chains.has(c, a)
 }
 
+spec fn keeps_every_overlap(layout: Layout, stacking: Stacking) -> Bool {
+  every a in 0..layout.size(), b in 0..a {
+    if layout.are_touching(a, b) { stacking.is_over(a, b) == layout.is_over(a, b) }
+  }
+}
+
 // The same layout, with no loop left but those in real weaves.
 pub fn straightened(layout: Layout) -> Layout {
   claim result.cards == layout.cards and identical(result.poses, layout.poses)
   claim result.allows_tucks == layout.allows_tucks
   claim if not layout.allows_tucks { identical(result, layout) }
-  claim every a in 0..layout.size(), b in 0..layout.size() {
-    if layout.are_touching(a, b) { result.is_over(a, b) == layout.is_over(a, b) }
-  }
+  claim keeps_every_overlap(layout, result.stacking)
 
   if not layout.allows_tucks { return layout }
   var chains = Chains.of(layout), stacking = layout.stacking
   for a in 0..layout.size() {
+    invariant keeps_every_overlap(layout, stacking)
+
     for b in 0..a {
+      invariant keeps_every_overlap(layout, stacking)
+
       if layout.are_touching(a, b) { continue }
       (upper, lower) = if layout.is_over(a, b) { (a, b) } else { (b, a) }
       if chains.has(lower, upper) and not chains.has(upper, lower) {
