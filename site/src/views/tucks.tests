@@ -1,5 +1,5 @@
-import test_tabs { BrowserTab, css, open_tab, role }
-import ../hands { copy_answer, drag, in_sight, is_solved, lay_on_top, pose_of }
+import test_tabs { BoundingBox, BrowserTab, css, open_blank_tab, open_tab, role, wait }
+import ../hands { copy_answer, drag, in_sight, is_solved, lay_on_top, pose_of, table_of }
 import ../rules/campaign
 import ../rules/cards { Card }
 import ../rules/geometry { Point, Pose }
@@ -65,4 +65,45 @@ fn is_drawn_under(tab: BrowserTab, lower: Str, upper: Str) -> Bool {
   place = tab.attribute(css("[data-card='{upper}']"), "transform") else panic("no {upper}")
   clip = tab.attribute(css("clipPath:has([transform='{place}'])"), "id") else panic("no outline")
   tab.count(css("[clip-path='url(#{clip})'] [data-card='{lower}']")) == 1
+}
+
+// Presses a spot of the window, whatever has come to be there.
+fn press_at(tab: BrowserTab, spot: BoundingBox, is_by_touch: Bool) {
+  page = tab.bounding_box(css("main"))
+  (x, y) = (spot.x + spot.width / 2.0 - page.x, spot.y + spot.height / 2.0 - page.y)
+  if is_by_touch {
+    tab.finger_down(css("main"), x, y)
+    tab.finger_up()
+  } else {
+    tab.point_at(css("main"), x, y)
+    tab.pointer_down()
+    tab.pointer_up()
+  }
+
+  wait(1s)
+}
+
+test "two presses on one spot undo two moves after a notice, and two more redo them" {
+  (width, height, other, passed) = each(
+    (1280, 800, "8 of hearts", "the 4♣ and the 7♦"),
+    (320, 640, "4 of hearts", "the 6♥, the 8♥, the 4♣ and the 7♦"),
+    (390, 740, "4 of hearts", "the 6♥, the 8♥, the 4♣ and the 7♦"),
+  )
+
+  is_phone = width < 400
+  tab = open_blank_tab()
+  if is_phone { tab.add_touch_screen() }
+  tab.resize(width, height)
+  tab.visit("/?challenge=13")
+  fan = table_of(tab)
+  for button in ["Hint", "7 of spades", "Spin left", "Slip under {other}"] { tab.click(button) }
+  expect tab.is_visible("The 7♠ also had to go under {passed}.")
+  tucked = table_of(tab)
+
+  tab.hover("Undo")
+  (undo, redo) = (tab.bounding_box("Undo"), tab.bounding_box("Redo"))
+  for _ in 0..2 { press_at(tab, undo, is_phone) }
+  expect table_of(tab) == fan and tab.count(css(".aim")) == 6
+  for _ in 0..2 { press_at(tab, redo, is_phone) }
+  expect table_of(tab) == tucked
 }
