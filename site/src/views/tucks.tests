@@ -1,8 +1,12 @@
 import test_tabs { BoundingBox, BrowserTab, css, open_blank_tab, open_tab, role, wait }
-import ../hands { copy_answer, drag, in_sight, is_solved, lay_on_top, pose_of, table_of }
+import ../hands {
+  copy_answer, drag, in_sight, is_solved, lay_on_top, open_draft, pose_of, table_of,
+}
 import ../rules/campaign
 import ../rules/cards { Card }
 import ../rules/geometry { Point, Pose }
+import ../rules/layout { Layout }
+import ../rules/samples { card_named }
 
 with test_tabs
 
@@ -106,4 +110,27 @@ test "two presses on one spot undo two moves after a notice, and two more redo t
   expect table_of(tab) == fan and tab.count(css(".aim")) == 6
   for _ in 0..2 { press_at(tab, redo, is_phone) }
   expect table_of(tab) == tucked
+}
+
+// No notice is longer than the first of these, which names four cards, with all of the tens.
+test "no button moves as a notice comes and goes, whatever its length, and it covers none" {
+  set_time_limit(2m)
+  (width, height) = each((320, 640), (390, 740), (736, 400), (820, 1100), (1280, 800), (1920, 1080))
+  cards = ["9♠", "9♥", "10♣", "10♦", "10♥", "10♠"].map(card_named)
+  tab = open_draft(Layout(cards, List.filled(6, Pose {}), true))
+  tab.resize(width, height)
+  tab.click("10 of spades")
+
+  // At the foot of a page that scrolls, even a change below the buttons would move them.
+  tab.scroll_by(css(".tucks"), 0, 2000)
+  wait(1s)
+  buttons = tab.bounding_boxes(css(".tools button"))
+  for other in cards[..4] {
+    tab.click("Slip under {other.name()}")
+    expect tab.has_text(css(".slip"), "also had to go under")
+    expect tab.bounding_boxes(css(".tools button")) == buttons
+    expect not buttons.any(button => button.overlaps(tab.bounding_box(css(".slip span"))))
+    tab.click("Undo")
+    expect tab.bounding_boxes(css(".tools button")) == buttons
+  }
 }
