@@ -35,6 +35,7 @@ html {
   --verdict-height: 1.4rem;
   --request-height: 2lh;
   --standing-height: 6rem;
+  --notice-height: 2.4rem;
   --under-mat: under-mat;
 
   display: grid;
@@ -106,6 +107,7 @@ html {
     --verdict-height: 2.2rem;
     --request-height: 3lh;
     --standing-height: 8rem;
+    --notice-height: 3.2rem;
     --under-mat: coach;
     --tally-columns: 2;
     --tally-size: clamp(1.7rem, 5.5vh, 2.8rem);

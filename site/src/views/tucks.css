@@ -50,14 +50,15 @@
   height: 0.85em;
 }
 
+/* There's always room for the longest notice, or Undo would move from under the pointer. */
 .slip {
-  margin: 0;
+  display: flex;
+  align-items: center;
+  justify-content: center;
+  height: var(--notice-height);
+  margin: calc(-0.8 * var(--panel-gap, 0.45rem)) 0;
   color: var(--gold);
   font-size: 0.85rem;
+  line-height: 1.2;
   text-align: center;
-}
-
-/* It stays in the page while it's empty, so that a screen reader notices when it's filled. */
-.slip:empty {
-  position: absolute;
 }

@@ -19,7 +19,7 @@ pub view Tucks() {
     }
   </div>
   <p class="slip" role="status">
-    if game.play.last_slip is some(slip) { {wording.slip(slip, game.layout.cards)} }
+    if game.play.last_slip is some(slip) { <span>{wording.slip(slip, game.layout.cards)}</span> }
   </p>
 }
 

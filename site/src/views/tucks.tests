@@ -129,7 +129,8 @@ test "no button moves as a notice comes and goes, whatever its length, and it co
     tab.click("Slip under {other.name()}")
     expect tab.has_text(css(".slip"), "also had to go under")
     expect tab.bounding_boxes(css(".tools button")) == buttons
-    expect not buttons.any(button => button.overlaps(tab.bounding_box(css(".slip span"))))
+    words = tab.bounding_box(css(".slip span"))
+    expect not buttons.any(button => button.overlaps(words))
     tab.click("Undo")
     expect tab.bounding_boxes(css(".tools button")) == buttons
   }
