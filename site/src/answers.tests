@@ -1,11 +1,17 @@
 // Following the steps that Answer gives, word for word.
+import random
 import test_tabs { css, open_tab }
 import ./hands { in_sight, is_solved, lay_on_top }
+import ./rules/campaign
 import ./rules/cards { Card }
+import ./rules/challenge { Challenge }
 import ./rules/code
-import ./rules/geometry { Point }
+import ./rules/dealer
+import ./rules/geometry { Point, Pose, direction }
+import ./rules/judge { solves }
 import ./rules/layout { Layout }
 import ./rules/samples { card_named }
+import ./wording
 
 data SaidSlip { card: Card, under: Card }
 data Said { order: List<Card>, slips: List<SaidSlip> }
@@ -52,4 +58,77 @@ test "a homemade weave is solved with one card a little too far up" with test_ta
   }
 
   expect is_solved(tab) and in_sight(tab) == "5 5 3 6"
+}
+
+// Each slip has to be one that the page offers just then.
+fn follow(said: Said, answer: Layout, poses: [Pose]) -> Layout {
+  places = said.order.filter_map(card => answer.cards.find(card))
+  var table = Layout(said.order, places.map(at => poses[at]), answer.allows_tucks)
+  for slip in said.slips {
+    (some(card), some(other)) = (said.order.find(slip.card), said.order.find(slip.under))
+      else panic("a slip names a card that wasn't laid")
+    expect table.are_touching(card, other) and table.is_over(card, other)
+    table.tuck(card, :down, other)
+  }
+
+  table
+}
+
+// No corner is over 53 mm from a card's center, so 2.69° moves none by more than 2.5 mm.
+fn misplacings(pose: Pose) -> List<Pose> {
+  shifts = List.filled_by(8, at => pose.shifted(direction(F64(at) * 45.0 + pose.degrees) * 2.499))
+  shifts + [pose, pose.spun(2.69), pose.spun(-2.69)]
+}
+
+fn expect_steps_to_have_slack(challenge: Challenge) {
+  answer = challenge.answer
+  said = read_steps(wording.stacking(answer))
+  expect said.order.size == answer.size() and answer.cards.all(card => said.order.has(card))
+  for card, place in answer.poses {
+    for pose in misplacings(place) {
+      var poses = copy answer.poses
+      poses[card] = pose
+      expect solves(follow(said, answer, poses), challenge.goal)
+    }
+  }
+}
+
+test "the steps solve a numbered challenge or a deal with any one card 2.5 mm out" {
+  expect_steps_to_have_slack(
+    if each(true, false) {
+      campaign.numbered(each(1..=campaign.last_number))
+    } else {
+      dealer.deal(:woven, each(0..8)) else panic("nothing was dealt")
+    }
+  )
+}
+
+// A maker tucks and nudges the cards of a weave, and keeps each change that leaves it fair.
+fn homemade(seed: Int) -> Challenge {
+  var rng = random.new(seed)
+  start = if seed % 2 == 0 {
+    layout_of(near_miss)
+  } else {
+    campaign.numbered(19 + seed / 2 % 6).answer
+  }
+
+  var made = Challenge.from_answer(start) else panic("it isn't fair")
+  for _ in 0..120 {
+    var next = copy made.answer
+    (card, other) = (rng.below(6), rng.below(6))
+    if rng.chance(0.3) and next.are_touching(card, other) {
+      next.tuck(card, if next.is_over(card, other) { :down } else { :up }, other)
+    } else {
+      shift = direction(rng.float() * 360.0) * rng.float() * 8.0
+      next.place(card, next.poses[card].shifted(shift).spun(rng.float() * 10.0 - 5.0))
+    }
+
+    made = Challenge.from_answer(next) else continue
+  }
+
+  made
+}
+
+test "the steps solve a homemade challenge with any one card 2.5 mm out" {
+  expect_steps_to_have_slack(homemade(each(0..60)))
 }
