@@ -13,7 +13,7 @@ import ./rules/layout { Layout }
 import ./rules/samples { card_named }
 import ./wording
 
-data SaidSlip { card: Card, under: Card }
+data SaidSlip { card: Card, under: Card, is_if_they_touch: Bool }
 data Said { order: List<Card>, slips: List<SaidSlip> }
 
 fn cards_in(sentence: Str) -> List<Card> {
@@ -26,7 +26,10 @@ fn read_steps(text: Str) -> Said {
   var slips = List<SaidSlip>()
   for sentence in sentences[1..] {
     named = cards_in(sentence)
-    for at in 1..named.size { slips.push(SaidSlip { card: named[0], under: named[at] }) }
+    is_if_they_touch = sentence.ends_with("if they touch")
+    for at in 1..named.size {
+      slips.push(SaidSlip { card: named[0], under: named[at], is_if_they_touch })
+    }
   }
 
   Said { order: cards_in(sentences[0]), slips }
@@ -67,6 +70,7 @@ fn follow(said: Said, answer: Layout, poses: [Pose]) -> Layout {
   for slip in said.slips {
     (some(card), some(other)) = (said.order.find(slip.card), said.order.find(slip.under))
       else panic("a slip names a card that wasn't laid")
+    if slip.is_if_they_touch and not table.are_touching(card, other) { continue }
     expect table.are_touching(card, other) and table.is_over(card, other)
     table.tuck(card, :down, other)
   }
@@ -131,4 +135,11 @@ fn homemade(seed: Int) -> Challenge {
 
 test "the steps solve a homemade challenge with any one card 2.5 mm out" {
   expect_steps_to_have_slack(homemade(each(0..60)))
+}
+
+// Each of three aces overlaps the next by less than 2.5 mm, so any one slip may have nothing to do.
+test "a weave that only just holds together opens, and its slip is for cards that touch" {
+  answer = layout_of("AUAR6AAQMH6TSBZNDYARAYP5HEDS2AADCBQ72OIHFUFAP5WQCHTS42AUBP2GT5ILOBLRNQTMM4")
+  expect wording.stacking(answer).ends_with("Then slip the A♦ under the A♥, if they touch.")
+  expect_steps_to_have_slack(Challenge.from_answer(answer) else panic("it isn't fair"))
 }

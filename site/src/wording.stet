@@ -8,7 +8,7 @@ import ./rules/dealer { Style }
 import ./rules/fairness { Reason }
 import ./rules/judge { Counts, Survey }
 import ./rules/layout { Layout }
-import ./rules/order { bottom_up, tucks_after }
+import ./rules/steps { Steps, steps_for }
 
 pub table chapter_title(style: Style) -> Str {
   :gentle  => "First hands"
@@ -44,14 +44,14 @@ pub fn tip(puzzle: Puzzle) -> Text {
 // How to stack an answer.
 pub fn stacking(answer: Layout) -> Text {
   names = answer.cards.map(card => card.short_name())
-  order = bottom_up(answer)
-  var steps = "From the bottom up: {order.map(card => names[card]).join(", ")}."
-  for tuck in tucks_after(answer, order) {
-    others = listed(tuck.under.map(other => "the {names[other]}"))
-    steps.add(" Then slip the {names[tuck.card]} under {others}.")
+  Steps { order, slips } = steps_for(answer)
+  var words = "From the bottom up: {order.map(card => names[card]).join(", ")}."
+  for pair in slips {
+    proviso = if pair.contact == :slight { ", if they touch" } else { "" }
+    words.add(" Then slip the {names[pair.lower]} under the {names[pair.upper]}{proviso}.")
   }
 
-  steps
+  words
 }
 
 // The request, in pieces that mustn't be broken across lines. It starts from the first suit that's

@@ -5,7 +5,7 @@ import ./stacking { Stacking }
 
 // Each is the card that lies on the fewest of those that are left. An overlap that's in sight
 // counts for most, and one that's hidden for more than a pair that don't touch.
-pub fn bottom_up(layout: Layout) -> List<Int> {
+fn bottom_up(layout: Layout) -> List<Int> {
   var order = List<Int>(), left = layout.positions()
   while left.min_by(card => weight_on(layout, card, left)) is some(lowest) {
     order.push(lowest)
@@ -36,8 +36,12 @@ pub fn as_plain_stack(layout: Layout) -> Layout? {
   }
 
   order = bottom_up(layout)
-  for tuck in tucks_after(layout, order) {
-    if tuck.under.any(other => is_seen_on(layout, other, tuck.card)) { return none }
+  for at, card in order {
+    if order[..at].any(
+      earlier => layout.is_over(earlier, card) and is_seen_on(layout, earlier, card)
+    ) {
+      return none
+    }
   }
 
   stacking = Stacking.from(layout.size(), (upper, lower) => {
@@ -45,21 +49,4 @@ pub fn as_plain_stack(layout: Layout) -> Layout? {
   })
 
   Layout.checked(layout.cards, layout.poses, stacking, false) else panic("an order has no loop")
-}
-
-// A card that has to be slipped under some of those that were laid before it.
-pub data Tuck { card: Int, under: List<Int> }
-
-// What's left to do once the cards are stacked in this order. Going from the bottom up, a card is
-// only ever tucked among cards that are already right, so any others that it has to pass are right
-// too.
-pub fn tucks_after(layout: Layout, order: [Int]) -> List<Tuck> {
-  var tucks = List<Tuck>()
-  for at, card in order {
-    under =
-      order[..at].filter(other => layout.is_over(other, card) and layout.are_touching(card, other))
-    if not under.is_empty() { tucks.push(Tuck { card, under }) }
-  }
-
-  tucks
 }
