@@ -1,0 +1,49 @@
+// Opening a save that has been spoiled in part.
+import test_tabs { BrowserTab, css, open_blank_tab, open_tab }
+import ./hands { copy_answer }
+import ./rules/campaign
+
+with test_tabs
+
+const notice = "Part of your saved progress couldn't be read. The rest has been kept."
+
+// No page is open meanwhile, so it's the next visit that finds the damage.
+fn spoiled(tab: BrowserTab, good: Str, bad: Str) -> BrowserTab {
+  address = tab.address()
+  (before, some(after)) = (tab.stored(:local, "only-these-pips") else "").cut_text(good)
+    else panic("the save has no {good}")
+  tab.close()
+  next = open_blank_tab()
+  next.store(:local, "only-these-pips", "{before}{bad}{after}")
+  next.visit(address)
+  next
+}
+
+fn is_told_once(tab: BrowserTab) -> Bool {
+  is_told = tab.is_visible(notice) and tab.count(css(".toast")) == 1
+  tab.reload()
+  is_told and tab.count(css(".toast")) == 0
+}
+
+test "a spoiled record of hints is reported once, shows no hint, and costs the star" {
+  set_time_limit(2m)
+  first = open_tab("/?challenge=1")
+  for button in ["Hint", "Play it afresh"] { first.click(button) }
+  tab = spoiled(first, `"hints":"counts"`, `"hints":"countz"`)
+  expect tab.count(css(".aim")) == 0 and is_told_once(tab) and tab.count(css(".aim")) == 0
+  copy_answer(tab, campaign.numbered(1))
+  tab.click("Challenge 1")
+  expect tab.is_visible("1, solved") and not tab.is_visible("1, solved without a hint")
+}
+
+test "a spoiled star is reported once, and another challenge keeps its own" {
+  set_time_limit(2m)
+  first = open_tab("/?challenge=1")
+  copy_answer(first, campaign.numbered(1))
+  first.click("Next challenge")
+  copy_answer(first, campaign.numbered(2))
+  tab = spoiled(first, `"unaided"`, `"unaidez"`)
+  expect is_told_once(tab)
+  tab.click("Challenge 2")
+  expect tab.is_visible("1, not solved") and tab.is_visible("2, solved without a hint")
+}
