@@ -47,3 +47,22 @@ test "a spoiled star is reported once, and another challenge keeps its own" {
   tab.click("Challenge 2")
   expect tab.is_visible("1, not solved") and tab.is_visible("2, solved without a hint")
 }
+
+// Challenge 1 has its star, and 2 a tick. The hints of both were taken, and have been put away.
+const save = `{"attempts":{`
+  + `"1":{"cards":[],"hints":"counts","medal":"unaided","showing":"unused","fresh_starts":1},`
+  + `"2":{"cards":[],"hints":"picture","medal":"helped","showing":"unused","fresh_starts":2}`
+  + `},"last_played":"2"}`
+
+test "whichever character is spoiled, no hint shows, and no star or tick goes without a word" {
+  at = each(0..save.size)
+  tab = open_blank_tab()
+  tab.store(:local, "only-these-pips", "{save[..at]}z{save[at + 1..]}")
+  tab.visit("/?challenge={if at < save.size / 2 { 1 } else { 2 }}")
+  notices = tab.count(css(".toast"))
+  tab.reload()
+  expect tab.count(css(".aim, .toast")) == 0
+  tab.click(css(".masthead button", showing: "Challenge"))
+  is_whole = tab.is_visible("1, solved without a hint") and tab.is_visible("2, solved")
+  expect notices == 1 or (notices == 0 and is_whole)
+}

@@ -141,6 +141,20 @@ test "whatever becomes of one part of a save, the rest is still read" (
   after = Progress.from_text(tree.json()) else panic("the whole save was refused")
   expect ["1", "sharp-5"].all(id => after.attempts.get(id) == before.attempts.get(id))
   expect part == :last_played or after.last_played == "sharp-5"
+
+  // Nothing tells a record that has gone whole from none, or another word for hints from the truth.
+  is_forged = match replacement {
+    some(value) => json.try_decode<Hints>(value.tree().json()) is not none
+    none => part == :attempt
+  }
+
+  if not is_forged {
+    var solved = copy after
+    solved.record(:numbered(2), answer(2), goal(2), after.hinting(:numbered(2)))
+    expect solved.medal(:numbered(2)) == better(after.medal(:numbered(2)), :helped)
+    expect after.hinting(:numbered(2)).showing == :unused
+  }
+
   if part == :attempt { return }
   expect part == :medal or after.medal(:numbered(2)) == :helped
   expect part == :hints or after.hints(:numbered(2)) == :counts
