@@ -66,3 +66,27 @@ test "whichever character is spoiled, no hint shows, and no star or tick goes wi
   is_whole = tab.is_visible("1, solved without a hint") and tab.is_visible("2, solved")
   expect notices == 1 or (notices == 0 and is_whole)
 }
+
+test "damage that a page finds while it's open is reported too, and the spoiled text is kept" {
+  tab = open_tab("/?challenge=2")
+  damaged = save.replace("helped", "helpez")
+  tab.store(:local, "only-these-pips", damaged)
+  expect is_told_once(tab) and tab.stored(:local, "only-these-pips.replaced") == damaged
+}
+
+test "an older save's spoiled hints don't show, and its star stays" {
+  tab = open_blank_tab()
+  attempt = `{"cards":[],"hints":"picturz","medal":"unaided"}`
+  tab.store(:local, "only-these-pips", `{"attempts":{"1":` + attempt + `},"last_played":"1"}`)
+  tab.visit("/?challenge=1")
+  expect is_told_once(tab) and tab.count(css(".aim")) == 0
+  tab.click("Challenge 1")
+  expect tab.is_visible("1, solved without a hint")
+}
+
+test "a save that's whole, or has lost only cards, gets no notice" {
+  tab = open_blank_tab()
+  tab.store(:local, "only-these-pips", each(save, save.replace("[]", "7"), `{"attempts":{}}`))
+  tab.visit("/?challenge=1")
+  expect tab.count(css(".toast")) == 0
+}

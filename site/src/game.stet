@@ -93,21 +93,27 @@ pub fn save() {
 }
 
 task report_lost_save {
-  run while @saved.is_unreadable or @saved_draft.is_unreadable
+  run while @saved.is_unreadable or @saved_draft.is_unreadable or @progress.has_loss_to_report
 
-  if @saved.is_unreadable { report_loss("saved progress") }
-  if @saved_draft.is_unreadable { report_loss("draft") }
+  if @saved.is_unreadable {
+    warn("Your saved progress couldn't be read, so it starts afresh.")
+  }
+
+  if @saved_draft.is_unreadable { warn("Your draft couldn't be read, so it starts afresh.") }
+  if @progress.has_loss_to_report {
+    warn("Part of your saved progress couldn't be read. The rest has been kept.")
+  }
+
   set_aside()
 }
 
-fn report_loss(what: Str) {
-  toasts.show("Your {what} couldn't be read, so it starts afresh.", kind: :warning, duration: 0s)
-}
+fn warn(text: Str) { toasts.show(text, kind: :warning, duration: 0s) }
 
 // Any real change moves a slot's unreadable text to another key, so the next visit has nothing to
 // report.
 pub fn set_aside() {
   if @saved.is_unreadable { @saved.change(it => it.resume_at(:numbered(1))) }
+  if @progress.has_loss_to_report { @saved.change(it => it.note_loss_reported()) }
   if @saved_draft.is_unreadable { @saved_draft.set(code.write(draft.first_draft())) }
 }
 

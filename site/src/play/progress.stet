@@ -34,8 +34,14 @@ pub data Attempt is Json {
   fresh_starts: Size = 0,
 }
 
-// Both fields know a puzzle by its id.
-pub type Progress { attempts: Map<Text, Attempt> = Map(), last_played: Text = "" }
+// A puzzle is known here by its id.
+pub type Progress {
+  attempts: Map<Text, Attempt> = Map(),
+  last_played: Text = "",
+  // A star, a tick or a record of hints couldn't be read, and the player hasn't been told. It's
+  // part of the save, so that clearing it is a change, which writes over the damaged text.
+  pub readonly has_loss_to_report: Bool = false,
+}
   claim every method {
     every number: Number { keeps_the_record(:numbered(number), old self, self) }
   }
@@ -60,24 +66,62 @@ pub fn Progress.new() -> Progress {
   Progress {}
 }
 
-// A part that can't be read starts afresh, and takes nothing else with it.
+// A part that can't be read takes nothing else with it.
 pub fn Progress.from_text(text: Str) -> Progress? {
-  if json.try_decode<Progress>(text) is some(whole) { return whole }
+  if json.try_decode<Progress>(text) is some(whole) and whole.looks_whole() { return whole }
 
   save = try json.try_decode<Parts>(text)
-  var attempts = Map<Text, Attempt>()
+  var attempts = Map<Text, Attempt>(), has_loss_to_report = false
   for id, attempt in try read_part<Parts>(save, "attempts") {
-    parts = json.try_decode<Parts>(attempt.text()) else continue
+    parts = json.try_decode<Parts>(attempt.text()) else Parts()
+    (medal, hinting) = (read_part<Medal>(parts, "medal"), read_hinting(parts))
+    is_known = Puzzle.from_id(id) is not none
+    if medal is none or hinting is none or not is_known { has_loss_to_report = true }
+    if not is_known { continue }
+
+    kept = hinting else hinting_after_damage(parts)
     attempts[id] = Attempt {
       cards: read_part<List<SavedCard>>(parts, "cards") else [],
-      hints: read_part<Hints>(parts, "hints") else :unused,
-      medal: read_part<Medal>(parts, "medal") else :unsolved,
-      showing: parts.get("showing").map(_ => read_part<Hints>(parts, "showing") else :unused),
-      fresh_starts: read_part<Size>(parts, "fresh_starts") else 0,
+      hints: kept.taken,
+      medal: medal else :unsolved,
+      showing: kept.showing,
+      fresh_starts: kept.fresh_starts,
     }
   }
 
-  Progress { attempts, last_played: read_part<Text>(save, "last_played") else "" }
+  last_played = read_part<Text>(save, "last_played") else ""
+  Progress { attempts, last_played, has_loss_to_report }
+}
+
+// JSON passes over a name that has been spoiled, and fills in that field's default.
+fn Progress.looks_whole(self) -> Bool {
+  not @attempts.is_empty() and @attempts.all((id, attempt) => {
+    Puzzle.from_id(id) is not none and (attempt.showing is not none or attempt.fresh_starts == 0)
+  })
+}
+
+// Only hints that were never put away can do without `showing`.
+fn read_hinting(parts: Parts) -> Hinting? {
+  taken = try read_part<Hints>(parts, "hints")
+  fresh_starts = if parts.has("fresh_starts") {
+    try read_part<Size>(parts, "fresh_starts")
+  } else {
+    0
+  }
+
+  if not parts.has("showing") and fresh_starts == 0 { return Hinting(taken) }
+  Hinting(taken, showing: try read_part<Hints>(parts, "showing"), fresh_starts: fresh_starts)
+}
+
+// A record that can't be read counts as a hint taken, and shows only what it can be read to show.
+fn hinting_after_damage(parts: Parts) -> Hinting {
+  claim result.taken != :unused
+
+  Hinting(
+    Hints.counts.or_further(read_part<Hints>(parts, "hints") else :unused),
+    showing: read_part<Hints>(parts, "showing") else :unused,
+    fresh_starts: read_part<Size>(parts, "fresh_starts") else 0,
+  )
 }
 
 type Parts = Map<Text, json.RawJson>
@@ -132,6 +176,12 @@ pub fn Progress.resume_at(edit self, puzzle: Puzzle) {
   claim identical(@attempts, old @attempts)
 
   @last_played = puzzle.id()
+}
+
+pub fn Progress.note_loss_reported(edit self) {
+  claim identical(self, Progress { ..old self, has_loss_to_report: false })
+
+  @has_loss_to_report = false
 }
 
 fn is_deal(id: Text) -> Bool { id.has('-') }
