@@ -1,6 +1,8 @@
 // Opening a save that has been spoiled in part.
+import json
 import test_tabs { BrowserTab, css, open_blank_tab, open_tab }
 import ./hands { copy_answer }
+import ./play/progress { Progress }
 import ./rules/campaign
 
 with test_tabs
@@ -56,15 +58,16 @@ const save = `{"attempts":{`
 
 test "whichever character is spoiled, no hint shows, and no star or tick goes without a word" {
   at = each(0..save.size)
-  tab = open_blank_tab()
-  tab.store(:local, "only-these-pips", "{save[..at]}z{save[at + 1..]}")
-  tab.visit("/?challenge={if at < save.size / 2 { 1 } else { 2 }}")
-  notices = tab.count(css(".toast"))
-  tab.reload()
-  expect tab.count(css(".aim, .toast")) == 0
-  tab.click(css(".masthead button", showing: "Challenge"))
-  is_whole = tab.is_visible("1, solved without a hint") and tab.is_visible("2, solved")
-  expect notices == 1 or (notices == 0 and is_whole)
+
+  // A save that's refused whole has a notice of its own.
+  var found = Progress.from_text("{save[..at]}z{save[at + 1..]}") else return
+  medals = (found.medal(:numbered(1)), found.medal(:numbered(2)))
+  expect found.has_loss_to_report or medals == (:unaided, :helped)
+
+  found.note_loss_reported()
+  again = Progress.from_text(json.encode(found)) else panic("the mended save was refused")
+  expect again == found and not again.has_loss_to_report
+  expect [1, 2].all(number => again.hinting(:numbered(number)).showing == :unused)
 }
 
 test "damage that a page finds while it's open is reported too, and the spoiled text is kept" {
