@@ -136,3 +136,11 @@ test "nothing that can be clicked or typed breaks the page" {
   tab = open_tab(each("/?challenge=1", "/?challenge=19", "/?draft"))
   tab.run_random_steps(80)
 }
+
+test "a screen reader is told of one club, and not of one clubs" {
+  tab = open_tab("/?challenge=1")
+  expect tab.texts(css(".wanted"))
+    == ["3 hearts wanted", "1 club wanted", "0 diamonds wanted", "0 spades wanted"]
+  tab.visit("/?challenge=13")
+  expect tab.texts(css(".wanted"))[2] == "1 diamond wanted"
+}
