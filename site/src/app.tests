@@ -1,7 +1,10 @@
 import test_tabs { css, open_tab, role }
 import ./hands { copy_answer, drag, hold, in_sight, is_solved, lies_at, status }
 import ./rules/campaign
+import ./rules/cards { Card, Suit }
+import ./rules/code
 import ./rules/geometry { Point, Pose }
+import ./rules/layout { Layout }
 
 with test_tabs
 
@@ -143,4 +146,15 @@ test "a screen reader is told of one club, and not of one clubs" {
     == ["3 hearts wanted", "1 club wanted", "0 diamonds wanted", "0 spades wanted"]
   tab.visit("/?challenge=13")
   expect tab.texts(css(".wanted"))[2] == "1 diamond wanted"
+}
+
+test "a screen reader is told each suit's name in the number that fits" {
+  suit = each(Suit.all)
+  for (rank, noun) in [(1, suit.name[..suit.name.size - 1]), (3, suit.name)] {
+    hidden = [4, 5, 6, 7].map(other => Card { rank: other, suit })
+    pile = Layout(hidden + [Card { rank, suit }], List.filled(5, Pose {}), false)
+    tab = open_tab("/?challenge=own-{code.write(pile)}")
+    expect tab.texts(css(".wanted"))[Int(suit)] == "{rank} {noun} wanted"
+    expect not tab.screen().contains("1 {suit.name}")
+  }
 }
