@@ -34,7 +34,7 @@ view Tally(suit: Suit, wanted: Int, visible: Int, has_partial: Bool) {
     <p class="wanted">
       <strong>"{wanted}"</strong>
       <SuitIcon suit={suit}/>
-      <span class="sr-only">" {suit.name} wanted"</span>
+      <span class="sr-only">" {if wanted == 1 { suit.singular } else { suit.name }} wanted"</span>
     </p>
     <p class="seen">"{visible} in sight"</p>
     <p class="advice">
