@@ -269,7 +269,7 @@ pub fn Play.revise(edit self, revision: Revision) {
   claim if not old @is_draft() { identical(self, old self) }
 
   if not @is_draft() or @is_holding() { return }
-  next = revised(@layout, @selected, revision) else return
+  next = revised(straightened(@layout), @selected, revision) else return
   @commit(next)
   if revision is :add(face) | :swap(face) { @selected = @layout.cards.find(face) }
 }

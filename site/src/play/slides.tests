@@ -102,3 +102,16 @@ test "however its cards are slid, a plain stack keeps its order" {
     }
   }
 }
+
+test "a plain stack keeps its order when a card is taken from the draft" {
+  start = sample(each(0..100))
+  if start.size() == 5 or start.positions().any(card => rests_on(start, card, card)) { return }
+  var play = Play.drafting(start)
+  play.select(5)
+  play.revise(:remove)
+  for upper in 0..5 {
+    for lower in 0..5 {
+      expect not rests_on(start, upper, lower) or play.layout.is_over(upper, lower)
+    }
+  }
+}
