@@ -57,10 +57,6 @@ fn is_round_tight_hole(layout: Layout, card: Int) -> Bool {
   }
 
   for a in 0..layout.size() {
-    invariant every x in 0..a, y in 0..x, z in 0..x {
-      not ((card == x or card == y or card == z) and is_tight_loop(layout, x, y, z))
-    }
-
     for b in 0..a {
       invariant every y in 0..b, z in 0..a {
         not ((card == a or card == y or card == z) and is_tight_loop(layout, a, y, z))

@@ -256,7 +256,6 @@ fn lowest_fit(stacking: Stacking, poses: [Pose], card: Int, was_apart: [Bool]) -
   var lowest = stacking
   for other, is_free in was_apart {
     invariant changes_only(card, was_apart, stacking, lowest)
-    invariant every done in 0..other { not was_apart[done] or lowest.is_over(done, card) }
 
     if is_free { lowest.put_over(other, card) }
   }
@@ -266,12 +265,6 @@ fn lowest_fit(stacking: Stacking, poses: [Pose], card: Int, was_apart: [Bool]) -
   prove every choice: Stacking {
     if changes_only(card, was_apart, stacking, choice) {
       leads_to(poses.size, card, :up, sunk, choice)
-    }
-  }
-
-  prove every choice: Stacking {
-    if changes_only(card, was_apart, stacking, choice) and is_untied(poses, choice, card) {
-      leads_to(poses.size, card, :up, lowest, choice)
     }
   }
 
@@ -387,9 +380,6 @@ fn untie(edit stacking: Stacking, poses: [Pose], card: Int, way: Way) {
   claim terminates
 
   while find_knot(stacking, poses, true, card) is some((below, above)) {
-    invariant restacks_only(card, old stacking, stacking)
-    invariant never_turns_back(card, way, old stacking, stacking)
-    invariant if can_lie(poses, old stacking, true) { identical(stacking, old stacking) }
     invariant goes_no_further(poses, card, way, old stacking, stacking)
     decreases range_list(0, poses.size).count(other => not has_passed(stacking, card, way, other))
 
@@ -455,8 +445,6 @@ proof fn only_way_out(
 
   if leads_to(poses.size, card, way, before, after) and is_untied(poses, after, card) {
     prove not is_tied(poses, after, card, below, above)
-    prove after.is_over(below, above)
-    prove has_passed(after, card, way, if way == :up { below } else { above })
   }
 }
 

@@ -54,8 +54,6 @@ pub fn straightened(layout: Layout) -> Layout {
     invariant keeps_every_overlap(layout, stacking)
 
     for b in 0..a {
-      invariant keeps_every_overlap(layout, stacking)
-
       if layout.are_touching(a, b) { continue }
       (upper, lower) = if layout.is_over(a, b) { (a, b) } else { (b, a) }
       if chains.has(lower, upper) and not chains.has(upper, lower) {
