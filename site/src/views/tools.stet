@@ -1,4 +1,5 @@
 // The buttons that move the selected card, that change a draft, and that help when it goes wrong.
+import browser
 import icons { Icon }
 import ../game
 import ../play/commands { Action }
@@ -93,13 +94,15 @@ pub view TuckSwitch() {
 pub view HistoryTools() {
   live is_untouched = game.play.layout == game.play.start()
 
-  <div class="toolbar history">
-    <Tool label="Undo" action={:undo} disabled={not game.play.can_undo()}>
+  <div id="history" class="toolbar history">
+    <button disabled={not game.play.can_undo()} on.click={run_in_place(:undo)}>
       <Icon name={icons.undo_2}/>
-    </Tool>
-    <Tool label="Redo" action={:redo} disabled={not game.play.can_redo()}>
+      "Undo"
+    </button>
+    <button disabled={not game.play.can_redo()} on.click={run_in_place(:redo)}>
       <Icon name={icons.redo_2}/>
-    </Tool>
+      "Redo"
+    </button>
     <Tool label="Start over" action={:start_over} disabled={@is_untouched}>
       <Icon name={icons.refresh_ccw}/>
     </Tool>
@@ -120,6 +123,18 @@ pub view HistoryTools() {
       "Play it afresh"
     </button>
   }
+}
+
+// Undo and Redo can add or remove what's above them, such as a win's buttons on a phone. The page
+// scrolls to make up for that, so that a second press lands on the same button.
+action run_in_place(step: Action) {
+  queue if running
+
+  row = document.get_element_by_id("history") else return game.run(step)
+  top = row.get_bounding_client_rect().top
+  game.run(step)
+  await next_draw()
+  window.scroll_by(0, row.get_bounding_client_rect().top - top)
 }
 
 // A double click on Hint mustn't give away the answer.
