@@ -1,5 +1,7 @@
 # Reviews
 
+The three bugs below have been fixed, and damage to one part of a save is now reported. README.md's Limits has the other gaps.
+
 ## 2027-01-09, after Play it afresh
 
 One bug, which is rare and loses nothing. None was found in Play it afresh itself.
