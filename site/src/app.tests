@@ -114,6 +114,14 @@ test "Escape puts back a card that's being dragged" {
   expect lies_at(tab, "3♦", Pose.at(0, -14)) and tab.is_disabled("Undo")
 }
 
+test "Escape lets go of the selected card, and the arrows then leave it alone" {
+  tab = open_tab("/?challenge=1")
+  for key in ["3", "shift+down", "escape", "shift+down"] { tab.press(key) }
+  expect lies_at(tab, "3♦", Pose.at(0, -4))
+  expect tab.count(css(".slot [aria-pressed='true'], .knob")) == 0
+  expect tab.is_disabled("To top") and tab.is_enabled("Undo")
+}
+
 test "the help lists the keys, which leave the cards alone while it's open" {
   tab = open_tab("/")
   tab.press("3")

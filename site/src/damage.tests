@@ -1,9 +1,10 @@
 // Opening a save that has been spoiled in part.
 import json
 import test_tabs { BrowserTab, css, open_blank_tab, open_tab }
-import ./hands { copy_answer }
+import ./hands { copy_answer, is_solved }
 import ./play/progress { Progress }
 import ./rules/campaign
+import ./saves { attempt, draft_key, progress_key, save_of }
 
 with test_tabs
 
@@ -50,6 +51,34 @@ test "a spoiled star is reported once, and another challenge keeps its own" {
   expect tab.is_visible("1, not solved") and tab.is_visible("2, solved without a hint")
 }
 
+test "a solved challenge whose star was spoiled has none, until a move earns it again" {
+  set_time_limit(2m)
+  first = open_tab("/?challenge=1")
+  copy_answer(first, campaign.numbered(1))
+  tab = spoiled(first, `"unaided"`, `"unaidez"`)
+  expect is_solved(tab) and tab.texts(css(".star")) == ["This challenge has no star."]
+  for key in ["1", "left"] { tab.press(key) }
+  expect is_solved(tab) and tab.texts(css(".star")) == ["This challenge has its star."]
+}
+
+test "a challenge that doesn't exist and a spoiled draft are each reported once" {
+  attempts: List<(Text, Text)> = [
+    ("1", attempt("unused", "unaided")), ("25", attempt("counts", "helped")),
+  ]
+  tab = open_blank_tab()
+  tab.store(:local, progress_key, save_of(attempts, last_played: "25"))
+  tab.store(:local, draft_key, `"AUAB"`)
+  tab.visit("/")
+  expect tab.address() == "/?challenge=2" and tab.count(css(".toast")) == 2
+  expect tab.is_visible(notice)
+  expect tab.is_visible("Your draft couldn't be read, so it starts afresh.")
+  tab.reload()
+  expect tab.count(css(".toast")) == 0
+  tab.click("Challenge 2")
+  expect tab.is_visible("1 of 24 solved. A star means without a hint.")
+  expect tab.is_visible("1, solved without a hint")
+}
+
 // Challenge 1 has its star, and 2 a tick. The hints of both were taken, and have been put away.
 const save = `{"attempts":{`
   + `"1":{"cards":[],"hints":"counts","medal":"unaided","showing":"unused","fresh_starts":1},`
@@ -79,8 +108,7 @@ test "damage that a page finds while it's open is reported too, and the spoiled 
 
 test "an older save's spoiled hints don't show, and its star stays" {
   tab = open_blank_tab()
-  attempt = `{"cards":[],"hints":"picturz","medal":"unaided"}`
-  tab.store(:local, "only-these-pips", `{"attempts":{"1":` + attempt + `},"last_played":"1"}`)
+  tab.store(:local, progress_key, save_of([("1", attempt("picturz", "unaided"))], last_played: "1"))
   tab.visit("/?challenge=1")
   expect is_told_once(tab) and tab.count(css(".aim")) == 0
   tab.click("Challenge 1")

@@ -3,6 +3,7 @@ import test_tabs { BrowserTab, css, open_blank_tab, open_tab, role, wait }
 import ./hands { copy_answer, hold, is_solved, lies_at, table_of }
 import ./rules/dealer
 import ./rules/geometry { Point, Pose }
+import ./saves { attempt, open_with_save, save_of }
 import ./wording
 
 with test_tabs
@@ -19,6 +20,16 @@ test "a solved challenge leads to the next, and Back returns" {
   expect asks_for(tab) == "0 0 3 2" and not is_solved(tab) and tab.is_disabled("Undo")
   tab.back()
   expect asks_for(tab) == "3 1 0 0" and is_solved(tab)
+}
+
+test "the last challenge leads to a fresh deal of its chapter" {
+  set_time_limit(2m)
+  tab = open_tab("/?challenge=24")
+  copy_answer(tab, campaign.numbered(24))
+  expect tab.texts(css(".victory button")) == ["Fresh deal", "Dare a friend"]
+  tab.click("Fresh deal")
+  expect tab.address().strip_prefix("/?challenge=woven-")?.parse_digits(10) is not none
+  expect tab.texts(css(".masthead small")) == ["Woven"]
 }
 
 test "any challenge can be chosen from the list" {
@@ -62,6 +73,22 @@ test "an address that names no challenge says so, and opens another" {
   tab = open_tab("/?challenge=99")
   expect tab.is_visible("There's no such challenge, so here's another.")
   expect tab.address() == "/?challenge=1" and asks_for(tab) == "3 1 0 0"
+}
+
+test "an address that names both the draft and a challenge goes by the challenge" {
+  tab = open_tab("/?draft&challenge=3")
+  expect tab.is_visible("Challenge 3") and tab.count(css(".toast")) == 0
+  tab.visit("/?draft&challenge=99")
+  expect tab.is_visible("There's no such challenge, so here's another.")
+  expect tab.is_visible("Challenge 1")
+}
+
+test "once all 24 are solved, the bare address opens the last" {
+  ticks = List.filled_by(24, at => ("{at + 1}", attempt("counts", "helped")))
+  tab = open_with_save(save_of(ticks, last_played: "5"), "/")
+  expect tab.address() == "/?challenge=24" and tab.count(css(".toast")) == 0
+  tab.click("Challenge 24")
+  expect tab.is_visible("24 of 24 solved. A star means without a hint.")
 }
 
 test "a reload keeps the cards and the hints, and the bare address goes back to them" {

@@ -37,6 +37,18 @@ test "the top card of a row slides over the far end" {
   expect showing(tab) == "4 of 4, 0 of 4, 4 of 7" and notice(tab) == ""
 }
 
+test "the top card of a saved row is over every other, and the keys slide it in one move" {
+  set_time_limit(2m)
+  tab = open_row_in_13()
+  tab.reload()
+  tab.click("4 of hearts")
+  expect tab.texts(css(".tucks button")) == ["under 6", "under 8", "under 4", "under 7", "under 7"]
+  for _ in 0..2 { tab.press("shift+right") }
+  expect showing(tab) == "4 of 4, 0 of 4, 4 of 7" and notice(tab) == ""
+  tab.click("Undo")
+  expect showing(tab) == "4 of 4, 2 of 4, 4 of 7" and tab.is_disabled("Undo")
+}
+
 test "the ends of a row keep their places in the stack once its middle has gone" {
   set_time_limit(2m)
   tab = open_row_in_13()

@@ -32,6 +32,16 @@ test "a card can be tucked between two others, and says which it had to pass" {
   expect not tab.is_visible("The 7♠ also had to go under the 7♦.")
 }
 
+test "a card that's slipped over another rises past those in its way, and says which" {
+  tab = open_tab("/?challenge=13")
+  tab.click("4 of hearts")
+  tab.click("Slip over 4 of clubs")
+  expect tab.texts(css(".slip")) == ["The 4♥ also had to go over the 6♥ and the 8♥."]
+  expect showing(tab) == "3 of 4, 0 of 6, 0 of 8, 1 of 4, 1 of 7, 7 of 7"
+  tab.click("Undo")
+  expect not tab.has_text(css(".slip"), "also had to go")
+}
+
 test "a card can't be tucked under one that it doesn't touch" {
   tab = open_tab("/?challenge=13")
   lay_on_top(tab, Card { rank: 4, suit: :hearts }, Pose.at(-40, 0))
