@@ -1,7 +1,7 @@
 // What the buttons and the keys can do to the cards.
 import widgets/shortcuts { Command, Keys }
 import ../rules/geometry { Point }
-import ../rules/layout { Way }
+import ../rules/stacking { Way }
 import ./play { Play, Revision }
 
 pub type Action =

@@ -6,7 +6,8 @@ import ../rules/challenge { Challenge, is_hand }
 import ../rules/draft
 import ../rules/geometry { Point, Pose }
 import ../rules/judge { solves }
-import ../rules/layout { Layout, Way, has_passed, moves_only }
+import ../rules/layout { Layout, moves_only }
+import ../rules/stacking { Way }
 import ../rules/weave { straightened }
 import ./grip { Grip, Hold, held_by_rim, knob_reach, spin_knobs, spun_in_place }
 
@@ -207,7 +208,7 @@ pub fn Play.restack(edit self, way: Way) {
   claim keeps_selection(old self, self)
   claim if old @free_card() is some(card) {
     every other in 0..@layout.size() {
-      other == card or has_passed(@layout.stacking, card, way, other)
+      other == card or @layout.stacking.is_past(card, way, other)
     }
   }
 
@@ -235,8 +236,8 @@ pub fn Play.tuck(edit self, other: Int) {
 fn slip_between(before: Layout, after: Layout, card: Int, way: Way, asked: Int? = none) -> Slip? {
   past = after.positions().filter(other => {
     asked != other
-      and has_passed(after.stacking, card, way, other)
-      and not has_passed(before.stacking, card, way, other)
+      and after.stacking.is_past(card, way, other)
+      and not before.stacking.is_past(card, way, other)
   })
 
   if past.any(other => before.are_touching(card, other)) { Slip { card, way, past } } else { none }

@@ -2,7 +2,7 @@
 import ./cards { Card }
 import ./footprint { Footprint, share_ground }
 import ./geometry { Point, Pose }
-import ./stacking { Stacking }
+import ./stacking { Stacking, Way, keeps_other_pairs, never_turns_back }
 
 // A card is known by its position in `cards`, which no move changes.
 pub type Layout {
@@ -139,13 +139,7 @@ pub spec fn moves_only(card: Int, before: Layout, after: Layout) -> Bool {
     and (every other in 0..before.size() {
       other == card or identical(after.poses[other], before.poses[other])
     })
-    and restacks_only(card, before.stacking, after.stacking)
-}
-
-spec fn restacks_only(card: Int, before: Stacking, after: Stacking) -> Bool {
-  every a: Int, b: Int {
-    a == card or b == card or after.is_over(a, b) == before.is_over(a, b)
-  }
+    and keeps_other_pairs(card, before.stacking, after.stacking)
 }
 
 spec fn keeps_overlaps(before: Layout, card: Int, after: Stacking) -> Bool {
@@ -174,7 +168,7 @@ pub fn Layout.place(edit self, card: Int, pose: Pose) {
 
   // It passes no card that it overlapped, if any way of meeting the others would avoid that.
   claim every choice: Stacking {
-    if restacks_only(card, old @stacking, choice)
+    if keeps_other_pairs(card, old @stacking, choice)
         and can_lie(@poses, choice, true)
         and keeps_overlaps(old self, card, choice) {
       keeps_overlaps(old self, card, @stacking)
@@ -185,7 +179,7 @@ pub fn Layout.place(edit self, card: Int, pose: Pose) {
   @poses[card] = pose
   if @allows_tucks { fit_in(edit @stacking, @poses, card, was_apart) }
   prove every choice: Stacking {
-    (restacks_only(card, old @stacking, choice) and keeps_overlaps(old self, card, choice))
+    (keeps_other_pairs(card, old @stacking, choice) and keeps_overlaps(old self, card, choice))
       == changes_only(card, was_apart, old @stacking, choice)
   }
 
@@ -205,7 +199,7 @@ fn fit_in(edit stacking: Stacking, poses: [Pose], card: Int, was_apart: [Bool]) 
     not is_knot(poses, stacking, true, card, b, c)
   }
 
-  claim restacks_only(card, old stacking, stacking)
+  claim keeps_other_pairs(card, old stacking, stacking)
   claim if can_lie(poses, old stacking, true) { identical(stacking, old stacking) }
   claim every other, is_free in was_apart {
     if not is_free and (old stacking).is_over(other, card) { stacking.is_over(other, card) }
@@ -273,7 +267,7 @@ fn lowest_fit(stacking: Stacking, poses: [Pose], card: Int, was_apart: [Bool]) -
 
 // Nothing differs but the card's order with those that are marked.
 spec fn changes_only(card: Int, marked: [Bool], before: Stacking, after: Stacking) -> Bool {
-  restacks_only(card, before, after) and every other in 0..marked.size {
+  keeps_other_pairs(card, before, after) and every other in 0..marked.size {
     marked[other] or after.is_over(card, other) == before.is_over(card, other)
   }
 }
@@ -289,19 +283,17 @@ spec fn is_tied(poses: [Pose], stacking: Stacking, a: Int, b: Int, c: Int) -> Bo
   stacking.is_loop(a, b, c) and all_meet(poses, a, b, c) returns _ and all_meet(poses, a, b, c)
 }
 
-pub type Way = up | down
-
 // Takes a card out, and puts it back on top of all the others, or beneath them.
 pub fn Layout.restack(edit self, card: Int, way: Way) {
   require 0 <= card < @size()
   claim moves_only(card, old self, self) and identical(@poses, old @poses)
-  claim every other in 0..@size() { other == card or has_passed(@stacking, card, way, other) }
+  claim every other in 0..@size() { other == card or @stacking.is_past(card, way, other) }
 
   for other in 0..@cards.size {
-    invariant restacks_only(card, old @stacking, @stacking)
-    invariant every done in 0..other { done == card or has_passed(@stacking, card, way, done) }
+    invariant keeps_other_pairs(card, old @stacking, @stacking)
+    invariant every done in 0..other { done == card or @stacking.is_past(card, way, done) }
 
-    if other != card { pass(edit @stacking, card, way, other) }
+    if other != card { @stacking.put_past(card, way, other) }
   }
 
   proof new_knots_have_the_card(old self, card, @poses, @stacking)
@@ -312,24 +304,20 @@ pub fn Layout.restack(edit self, card: Int, way: Way) {
 pub fn Layout.tuck(edit self, card: Int, way: Way, other: Int) {
   require 0 <= card < @size() and 0 <= other < @size() and card != other
   claim moves_only(card, old self, self) and identical(@poses, old @poses)
-  claim if @allows_tucks { has_passed(@stacking, card, way, other) }
+  claim if @allows_tucks { @stacking.is_past(card, way, other) }
   claim if not @allows_tucks { identical(self, old self) }
 
   // It passes no other card unless it has to, and never one that's behind it.
-  claim if @allows_tucks and can_lie(@poses, passed(old @stacking, card, way, other), true) {
-    identical(@stacking, passed(old @stacking, card, way, other))
+  claim if @allows_tucks and can_lie(@poses, as_asked(old @stacking, card, way, other), true) {
+    identical(@stacking, as_asked(old @stacking, card, way, other))
   }
 
   claim never_turns_back(card, way, old @stacking, @stacking)
 
   if not @allows_tucks { return }
-  pass(edit @stacking, card, way, other)
+  @stacking.put_past(card, way, other)
   untie(edit @stacking, @poses, card, way)
   proof new_knots_have_the_card(old self, card, @poses, @stacking)
-}
-
-pub fn has_passed(stacking: Stacking, card: Int, way: Way, other: Int) -> Bool {
-  if way == :up { stacking.is_over(card, other) } else { stacking.is_over(other, card) }
 }
 
 // After a move, only the card that moved has to be untied. Saying so keeps the moves' proofs quick.
@@ -339,7 +327,7 @@ proof fn new_knots_have_the_card(before: Layout, card: Int, poses: [Pose], stack
     other == card or identical(poses[other], before.poses[other])
   }
 
-  require restacks_only(card, before.stacking, stacking)
+  require keeps_other_pairs(card, before.stacking, stacking)
   require every b in 0..poses.size, c in 0..poses.size {
     not is_knot(poses, stacking, before.allows_tucks, card, b, c)
   }
@@ -347,21 +335,11 @@ proof fn new_knots_have_the_card(before: Layout, card: Int, poses: [Pose], stack
   claim can_lie(poses, stacking, before.allows_tucks)
 }
 
-spec fn never_turns_back(card: Int, way: Way, before: Stacking, after: Stacking) -> Bool {
-  every other: Int {
-    if has_passed(before, card, way, other) { has_passed(after, card, way, other) }
-  }
-}
-
-// For the claims, the stacking with just one pair changed.
-fn passed(stacking: Stacking, card: Int, way: Way, other: Int) -> Stacking {
+// For the claims: the stacking with the one pair changed that a tuck asks for, and no other.
+fn as_asked(stacking: Stacking, card: Int, way: Way, other: Int) -> Stacking {
   var after = stacking
-  pass(edit after, card, way, other)
+  after.put_past(card, way, other)
   after
-}
-
-fn pass(edit stacking: Stacking, card: Int, way: Way, other: Int) {
-  if way == :up { stacking.put_over(card, other) } else { stacking.put_over(other, card) }
 }
 
 // Moves a card on, past one neighbor after another, until it's in no knot. It never turns back, so
@@ -373,7 +351,7 @@ fn untie(edit stacking: Stacking, poses: [Pose], card: Int, way: Way) {
   }
 
   claim is_untied(poses, stacking, card)
-  claim restacks_only(card, old stacking, stacking)
+  claim keeps_other_pairs(card, old stacking, stacking)
   claim never_turns_back(card, way, old stacking, stacking)
   claim if can_lie(poses, old stacking, true) { identical(stacking, old stacking) }
   claim goes_no_further(poses, card, way, old stacking, stacking)
@@ -381,32 +359,32 @@ fn untie(edit stacking: Stacking, poses: [Pose], card: Int, way: Way) {
 
   while find_knot(stacking, poses, true, card) is some((below, above)) {
     invariant goes_no_further(poses, card, way, old stacking, stacking)
-    decreases range_list(0, poses.size).count(other => not has_passed(stacking, card, way, other))
+    decreases range_list(0, poses.size).count(other => not stacking.is_past(card, way, other))
 
     spec before = stacking
     next = if way == :up { above } else { below }
     prove every rival: Stacking {
       if leads_to(poses.size, card, way, before, rival) and is_untied(poses, rival, card) {
-        has_passed(rival, card, way, next)
+        rival.is_past(card, way, next)
       }
     } by {
       only_way_out(poses, card, way, before, rival, below, above)
     }
 
-    pass(edit stacking, card, way, next)
+    stacking.put_past(card, way, next)
     proof count_differs_at(
       range_list(0, poses.size),
       next,
-      other => not has_passed(before, card, way, other),
-      other => not has_passed(stacking, card, way, other),
+      other => not before.is_past(card, way, other),
+      other => not stacking.is_past(card, way, other),
     )
   }
 }
 
 // Whether the card could get from one stacking to the other, by going this way.
 spec fn leads_to(size: Size, card: Int, way: Way, from: Stacking, to: Stacking) -> Bool {
-  restacks_only(card, from, to) and every other in 0..size {
-    if has_passed(from, card, way, other) { has_passed(to, card, way, other) }
+  keeps_other_pairs(card, from, to) and every other in 0..size {
+    if from.is_past(card, way, other) { to.is_past(card, way, other) }
   }
 }
 
@@ -440,7 +418,7 @@ proof fn only_way_out(
   require 0 <= card < poses.size and 0 <= below < poses.size and 0 <= above < poses.size
   require is_tied(poses, before, card, below, above)
   claim if leads_to(poses.size, card, way, before, after) and is_untied(poses, after, card) {
-    has_passed(after, card, way, if way == :up { above } else { below })
+    after.is_past(card, way, if way == :up { above } else { below })
   }
 
   if leads_to(poses.size, card, way, before, after) and is_untied(poses, after, card) {

@@ -64,3 +64,27 @@ pub fn Stacking.put_over(edit self, upper: Int, lower: Int) {
 pub fn Stacking.is_loop(self, a: Int, b: Int, c: Int) -> Bool {
   @is_over(a, b) and @is_over(b, c) and @is_over(c, a)
 }
+
+pub type Way = up | down
+
+// Whether a card is over the other, if the way is up, or under it, if that's down.
+pub fn Stacking.is_past(self, card: Int, way: Way, other: Int) -> Bool {
+  if way == :up { @is_over(card, other) } else { @is_over(other, card) }
+}
+
+pub fn Stacking.put_past(edit self, card: Int, way: Way, other: Int) {
+  if way == :up { @put_over(card, other) } else { @put_over(other, card) }
+}
+
+// Every pair that this card isn't one of is stacked as it was.
+pub spec fn keeps_other_pairs(card: Int, before: Stacking, after: Stacking) -> Bool {
+  every a: Int, b: Int {
+    a == card or b == card or after.is_over(a, b) == before.is_over(a, b)
+  }
+}
+
+pub spec fn never_turns_back(card: Int, way: Way, before: Stacking, after: Stacking) -> Bool {
+  every other: Int {
+    if before.is_past(card, way, other) { after.is_past(card, way, other) }
+  }
+}
