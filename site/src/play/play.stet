@@ -207,9 +207,7 @@ pub fn Play.restack(edit self, way: Way) {
   claim moves_only_selected(old self, @layout)
   claim keeps_selection(old self, self)
   claim if old @free_card() is some(card) {
-    every other in 0..@layout.size() {
-      other == card or @layout.stacking.is_past(card, way, other)
-    }
+    every other in 0..@layout.size() { other == card or @layout.stacking.is_past(card, way, other) }
   }
 
   card = @free_card() else return

@@ -72,6 +72,6 @@ pub fn read(code: Str) -> Layout? {
   }
 
   stacking = Stacking.from(size, (later, earlier) => (entries[later][1] >> earlier) & 1 == 1)
-  layout = try Layout.checked(cards, poses, stacking, bytes[1] == 1)
+  layout = try Layout.checked(cards, poses, stacking, allows_tucks: bytes[1] == 1)
   if write(layout) == code { layout } else { none }
 }

@@ -27,7 +27,7 @@ pub fn first_draft() -> Layout {
     Card { rank: 2, suit: :spades },
   ]
 
-  fanned_out(Layout(hand, List.filled(5, Pose {}), false))
+  fanned_out(Layout(hand, List.filled(5, Pose {}), allows_tucks: false))
 }
 
 pub fn fanned_out(draft: Layout) -> Layout {
@@ -125,5 +125,6 @@ pub fn with_tucks(draft: Layout, allows_tucks: Bool) -> Layout? {
   }
 
   if not allows_tucks { return as_plain_stack(draft) }
-  Layout.checked(draft.cards, draft.poses, draft.stacking, true) else panic("no card has moved")
+  Layout.checked(draft.cards, draft.poses, draft.stacking, allows_tucks: true)
+    else panic("no card has moved")
 }

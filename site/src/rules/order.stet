@@ -48,5 +48,6 @@ pub fn as_plain_stack(layout: Layout) -> Layout? {
     order.first_where(card => card == upper or card == lower) == lower
   })
 
-  Layout.checked(layout.cards, layout.poses, stacking, false) else panic("an order has no loop")
+  Layout.checked(layout.cards, layout.poses, stacking, allows_tucks: false)
+    else panic("an order has no loop")
 }

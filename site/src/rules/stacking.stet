@@ -65,6 +65,24 @@ pub fn Stacking.is_loop(self, a: Int, b: Int, c: Int) -> Bool {
   @is_over(a, b) and @is_over(b, c) and @is_over(c, a)
 }
 
+pub spec fn has_no_loop(size: Size, stacking: Stacking) -> Bool {
+  every a in 0..size, b in 0..size, c in 0..size { not stacking.is_loop(a, b, c) }
+}
+
+pub fn Stacking.has_loop(self, size: Size) -> Bool {
+  claim result == not has_no_loop(size, self)
+
+  for a in 0..size {
+    for b in 0..size {
+      for c in 0..size {
+        if @is_loop(a, b, c) { return true }
+      }
+    }
+  }
+
+  false
+}
+
 pub type Way = up | down
 
 // Whether a card is over the other, if the way is up, or under it, if that's down.
