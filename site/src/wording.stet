@@ -1,6 +1,6 @@
 // The sentences that the page makes from its numbers.
 import ./play/hints { Hints }
-import ./play/play { Slip }
+import ./play/moves { ForcedPass }
 import ./play/progress { Medal }
 import ./play/puzzle { Puzzle }
 import ./rules/cards { Card, Suit }
@@ -107,10 +107,10 @@ pub fn reason(kind: Reason, count: Int) -> Text {
   }
 }
 
-pub fn slip(slip: Slip, hand: [Card]) -> Text {
-  others = listed(slip.past.map(other => "the {hand[other].short_name()}"))
-  way = if slip.way == :up { "over" } else { "under" }
-  "The {hand[slip.card].short_name()} also had to go {way} {others}."
+pub fn forced_pass(pass: ForcedPass, hand: [Card]) -> Text {
+  others = listed(pass.past.map(other => "the {hand[other].short_name()}"))
+  way = if pass.way == :up { "over" } else { "under" }
+  "The {hand[pass.card].short_name()} also had to go {way} {others}."
 }
 
 test "a request never asks for exactly none" {

@@ -2,7 +2,8 @@
 import widgets/shortcuts { Command, Keys }
 import ../rules/geometry { Point }
 import ../rules/stacking { Way }
-import ./play { Play, Revision }
+import ./moves { Revision }
+import ./play { Play }
 
 pub type Action =
   | select(Int)

@@ -1,18 +1,18 @@
 // One go at a challenge, or at making one: the layout so far, the card that's selected, and the way
 // back.
 import extra/undo
-import ../rules/cards { Card }
 import ../rules/challenge { Challenge, is_hand }
 import ../rules/draft
 import ../rules/geometry { Point, Pose }
 import ../rules/judge { solves }
-import ../rules/layout { Layout, moves_only }
+import ../rules/layout { Layout, is_same_game, moves_only }
 import ../rules/stacking { Way }
 import ../rules/weave { straightened }
 import ./grip { Grip, Hold, held_by_rim, knob_reach, spin_knobs, spun_in_place }
+import ./moves { ForcedPass, Origin, Outcome, Revision, both_passes }
 
-// A card that had to pass others, unasked, because real cards can't go through each other.
-pub data Slip { card: Int, way: Way, past: List<Int> }
+// A card that's being held. Its origin advances as it's dragged.
+data Drag { grip: Grip, origin: Origin }
 
 // Changes that are undone all at once: small steps by one card, or moves in another tab.
 type Run = steps(card: Int) | elsewhere
@@ -23,29 +23,24 @@ pub type Play {
   // A card that's being held isn't moved here until it's let go.
   pub readonly layout: Layout,
   pub readonly selected: Int? = none,
-  pub readonly last_slip: Slip? = none,
-  grip: Grip? = none,
-  // The table at the latest point of a drag that closed no hole. The card goes on from there, so it
-  // stays over or under those that it has met on the way.
-  so_far: Layout? = none,
+  pub readonly forced_pass: ForcedPass? = none,
+  held: Drag? = none,
   history: undo.History<Layout> = undo.History<Layout>.new(),
   run: Run? = none,
 }
   claim is_layout_for(@challenge, @layout)
   claim every method { identical(@challenge, old @challenge) }
   claim if @selected is some(card) { 0 <= card < @layout.size() }
-  claim if @grip is some(grip) { @selected == grip.card }
-  claim if @grip is not none and @so_far is some(table) {
-    table.cards == @layout.cards and table.allows_tucks == @layout.allows_tucks
-  }
-  claim if @grip is some(grip) and @so_far is some(table) {
-    moves_only(grip.card, straightened(@layout), table)
+  claim if @held is some(drag) { @selected == drag.grip.card }
+  claim if @held is some(drag) {
+    is_same_game(drag.origin.layout, @layout)
+      and moves_only(drag.grip.card, straightened(@layout), drag.origin.layout)
   }
 
 // The layout has the challenge's own cards, and its leave to tuck. A draft can have any hand.
 pub spec fn is_layout_for(challenge: Challenge?, layout: Layout) -> Bool {
   start = challenge?.start else return is_hand(layout.cards)
-  layout.cards == start.cards and layout.allows_tucks == start.allows_tucks
+  is_same_game(layout, start)
 }
 
 fn wins(challenge: Challenge?, layout: Layout) -> Bool {
@@ -72,6 +67,8 @@ pub fn Play.is_draft(self) -> Bool { @challenge is none }
 // How the cards lie before any move.
 pub fn Play.start(self) -> Layout { @challenge?.start else draft.fanned_out(@layout) }
 
+fn Play.origin(self) -> Origin { Origin(@layout) }
+
 // Where a card comes to rest, if a move takes it to this pose.
 fn Play.resting(self, pose: Pose) -> Pose {
   if @is_draft() { draft.settled(pose) } else { pose }
@@ -79,27 +76,25 @@ fn Play.resting(self, pose: Pose) -> Pose {
 
 // What's on the table at this moment.
 pub fn Play.shown(self) -> Layout {
-  claim moves_only_selected(self, result)
-  claim result.cards == @layout.cards and result.allows_tucks == @layout.allows_tucks
+  claim moves_only_selected(self, result) and is_same_game(result, @layout)
 
-  grip = @grip else return @layout
-  if not grip.has_moved { return @layout }
-  var shown = @dragged_from()
-  shown.place(grip.card, @resting(grip.pose()))
-  shown
+  if @dropped() is some(outcome) { outcome.layout } else { @layout }
 }
 
-fn Play.dragged_from(self) -> Layout { @so_far else straightened(@layout) }
+// What would come of letting go now. It's none unless a card is held, and has been moved.
+fn Play.dropped(self) -> Outcome? {
+  Drag { grip, origin } = try @held
+  if grip.has_moved { origin.place(grip.card, @resting(grip.pose())) } else { none }
+}
 
-// A hole that's closed in passing opens again, unless the card is let go there.
 fn Play.follow_grip(edit self) {
-  grip = @grip else return
+  grip = @held?.grip else return
   if not grip.has_moved { return }
-  shown = @shown()
-  if slip_between(@dragged_from(), shown, grip.card, :down) is none { @so_far = shown }
+  (card, pose) = (grip.card, @resting(grip.pose()))
+  if edit @held is some(drag) { drag.origin.advance(card, pose) }
 }
 
-// A move starts from the straightened layout, so that a plain stack moves as one.
+// This names `straightened` itself, so that the claims hold each Origin to it.
 spec fn moves_only_selected(before: Play, after: Layout) -> Bool {
   identical(after, before.layout)
     or (before.selected is some(card) and moves_only(card, straightened(before.layout), after))
@@ -112,8 +107,8 @@ spec fn keeps_selection(before: Play, after: Play) -> Bool {
     or (solves(after.layout, goal) and not solves(before.layout, goal))
 }
 
-pub fn Play.is_holding(self) -> Bool { @grip is not none }
-pub fn Play.is_moving(self) -> Bool { @grip?.has_moved else false }
+pub fn Play.is_holding(self) -> Bool { @held is not none }
+pub fn Play.is_moving(self) -> Bool { @held?.grip.has_moved else false }
 
 // Sweeping a card past the right place doesn't count. It has to be put down there.
 pub fn Play.is_solved(self) -> Bool {
@@ -139,10 +134,11 @@ pub fn has_slide_knob(layout: Layout, card: Int) -> Bool {
 pub fn Play.press(edit self, pointer: Int, at: Point) {
   claim identical(@layout, old @layout)
 
-  if edit @grip is some(grip) { return grip.add_pointer(pointer, at) }
+  if edit @held is some(drag) { return drag.grip.add_pointer(pointer, at) }
   target = @target_at(at)
-  (@selected, @so_far) = (target.map(((card, _)) => card), none)
-  @grip = target.map(((card, hold)) => Grip(card, @layout.poses[card], hold, pointer, at))
+  @selected = target.map(((card, _)) => card)
+  (card, hold) = target else return
+  @held = Drag { grip: Grip(card, @layout.poses[card], hold, pointer, at), origin: @origin() }
 }
 
 fn Play.target_at(self, at: Point) -> (Int, Hold)? {
@@ -158,7 +154,7 @@ fn Play.target_at(self, at: Point) -> (Int, Hold)? {
 pub fn Play.drag(edit self, pointer: Int, to: Point) {
   claim identical(@layout, old @layout)
 
-  if edit @grip is some(grip) { grip.move_pointer(pointer, to) }
+  if edit @held is some(drag) { drag.grip.move_pointer(pointer, to) }
   @follow_grip()
 }
 
@@ -166,20 +162,18 @@ pub fn Play.release(edit self, pointer: Int) {
   claim moves_only_selected(old self, @layout)
   claim keeps_selection(old self, self)
 
-  edit grip = @grip else return
-  if not grip.remove_pointer(pointer) { return }
-  card = grip.card
-  dropped = @shown()
-  slip = slip_between(@dragged_from(), dropped, card, :down)
-  @grip = none
-  @commit(dropped, slip: slip)
+  edit drag = @held else return
+  if not drag.grip.remove_pointer(pointer) { return }
+  outcome = @dropped()
+  @held = none
+  @commit(outcome else return)
 }
 
 // Puts a held card back where it was.
 pub fn Play.cancel(edit self) {
   claim identical(@shown(), old @layout)
 
-  @grip = none
+  @held = none
 }
 
 pub fn Play.nudge(edit self, offset: Point) {
@@ -194,8 +188,8 @@ pub fn Play.spin(edit self, degrees: F64) {
   claim moves_only_selected(old self, @layout)
   claim keeps_selection(old self, self)
 
-  if edit @grip is some(grip) {
-    grip.spin(degrees)
+  if edit @held is some(drag) {
+    drag.grip.spin(degrees)
     return @follow_grip()
   }
 
@@ -211,75 +205,38 @@ pub fn Play.restack(edit self, way: Way) {
   }
 
   card = @free_card() else return
-  var next = straightened(@layout)
-  next.restack(card, way)
-  @commit(next)
+  @commit(@origin().restack(card, way))
 }
 
-// Tucks the selected card under one that it's over, or brings it over one that it's under.
+// Tucks the selected card under or over one that it touches.
 pub fn Play.tuck(edit self, other: Int) {
   claim moves_only_selected(old self, @layout)
   claim keeps_selection(old self, self)
 
   card = @free_card() else return
   if not (0 <= other < @layout.size()) or not @layout.are_touching(card, other) { return }
-  way: Way = if @layout.is_over(card, other) { :down } else { :up }
-  before = straightened(@layout)
-  var next = before
-  next.tuck(card, way, other)
-  @commit(next, slip: slip_between(before, next, card, way, asked: other))
-}
-
-// There's nothing to report if the card only met others, and passed none that it overlapped.
-fn slip_between(before: Layout, after: Layout, card: Int, way: Way, asked: Int? = none) -> Slip? {
-  past = after.positions().filter(other => {
-    asked != other
-      and after.stacking.is_past(card, way, other)
-      and not before.stacking.is_past(card, way, other)
-  })
-
-  if past.any(other => before.are_touching(card, other)) { Slip { card, way, past } } else { none }
-}
-
-fn both_slips(take earlier: Slip?, take later: Slip?) -> Slip? {
-  first = earlier else return later
-  second = later else return first
-  more = second.past.filter(other => not first.past.has(other))
-  Slip { ..second, past: (first.past + more).sorted() }
+  @commit(@origin().tuck(card, other))
 }
 
 pub fn Play.start_over(edit self) {
   @cancel()
   @selected = none
-  @commit(@start())
+  @commit(Outcome { layout: @start() })
 }
 
-// Leaves no card held or selected, and no slip to report, as when a challenge is opened.
+// Leaves no card held or selected, and no forced pass to report, as when a challenge is opened.
 pub fn Play.tidy_up(edit self) {
   claim identical(@layout, old @layout)
 
-  (@grip, @selected, @last_slip) = (none, none, none)
+  (@held, @selected, @forced_pass) = (none, none, none)
 }
-
-// What a maker can do to a draft's hand. A swap or a removal is of the selected card.
-pub type Revision = add(Card) | swap(Card) | remove | allow_tucks(Bool)
 
 pub fn Play.revise(edit self, revision: Revision) {
   claim if not old @is_draft() { identical(self, old self) }
 
   if not @is_draft() or @is_holding() { return }
-  next = revised(straightened(@layout), @selected, revision) else return
-  @commit(next)
+  @commit(@origin().revise(@selected, revision) else return)
   if revision is :add(face) | :swap(face) { @selected = @layout.cards.find(face) }
-}
-
-fn revised(layout: Layout, selected: Int?, revision: Revision) -> Layout? {
-  match revision {
-    :add(face) => draft.added(layout, face)
-    :swap(face) => draft.swapped(layout, try selected, face)
-    :remove => draft.removed(layout, try selected)
-    :allow_tucks(is_allowed) => draft.with_tucks(layout, is_allowed)
-  }
 }
 
 // Takes over a layout that was made in another tab. Undo brings this tab's own back.
@@ -288,7 +245,7 @@ pub fn Play.catch_up(edit self, take layout: Layout) {
 
   if layout == @layout { return }
   @cancel()
-  @commit(layout, run: :elsewhere)
+  @commit(Outcome { layout }, run: :elsewhere)
 }
 
 pub fn Play.can_undo(self) -> Bool { @history.can_undo() }
@@ -311,14 +268,18 @@ pub fn Play.redo(edit self) {
 fn Play.return_to(edit self, take remembered: Layout) {
   proved require not @is_holding()
 
-  is_same_game =
+  // This is `is_layout_for`, checked as the page runs, since no claim covers what's in the history.
+  fits = if @is_draft() {
+    is_hand(remembered.cards)
+  } else {
     remembered.cards == @layout.cards and remembered.allows_tucks == @layout.allows_tucks
-  fits = if @is_draft() { is_hand(remembered.cards) } else { is_same_game }
+  }
+
   if not fits {
     panic("the history holds only layouts that were on this table")
   }
 
-  (@run, @last_slip) = (none, none)
+  (@run, @forced_pass) = (none, none)
   @selected = selection_in(remembered, @layout, @selected)
   @layout = remembered
 }
@@ -336,24 +297,22 @@ fn Play.free_card(self) -> Int? {
 fn Play.step(edit self, card: Int, pose: Pose) {
   proved require @free_card() == card
 
-  before = straightened(@layout)
-  var next = before
-  next.place(card, @resting(pose))
-  @commit(next, slip: slip_between(before, next, card, :down), run: :steps(card))
+  @commit(@origin().place(card, @resting(pose)), run: :steps(card))
 }
 
-fn Play.commit(edit self, take next: Layout, take slip: Slip? = none, run: Run? = none) {
-  proved require is_layout_for(@challenge, next) and not @is_holding()
+fn Play.commit(edit self, take outcome: Outcome, run: Run? = none) {
+  proved require is_layout_for(@challenge, outcome.layout) and not @is_holding()
 
+  Outcome { layout: next, forced_pass } = take outcome
   if next == @layout { return }
   is_win = wins(@challenge, next) and not wins(@challenge, @layout)
   @selected = selection_in(next, @layout, @selected)
   before = replace(edit @layout, next)
   if run is not none and run == @run {
-    @last_slip = both_slips(@last_slip, slip)
+    @forced_pass = both_passes(@forced_pass, forced_pass)
   } else {
     @history.record(before)
-    (@run, @last_slip) = (run, slip)
+    (@run, @forced_pass) = (run, forced_pass)
   }
 
   // The knobs are put away, so that the finished layout can be admired, and Undo will stop at it.

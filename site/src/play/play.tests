@@ -139,7 +139,7 @@ test "a drag that closes a weave's hole and opens it again leaves the weave as i
   expect play.shown().is_over(4, 5)
   for share in [0.4, 0.8, 1.0] { play.drag(1, home * share) }
   play.release(1)
-  expect play.layout.is_over(5, 4) and play.layout.is_over(2, 5) and play.last_slip is none
+  expect play.layout.is_over(5, 4) and play.layout.is_over(2, 5) and play.forced_pass is none
 }
 
 type Slot = Int where 0 <= it < 6
@@ -271,7 +271,7 @@ test "a slide names every card that it has gone under, until the next move" (swe
           }
         }
 
-        said = if play.last_slip is some(slip) and slip.card == upper { slip.past } else { [] }
+        said = if play.forced_pass is some(pass) and pass.card == upper { pass.past } else { [] }
         gone_under = before.positions().filter(lower => passed.has((upper, lower)))
         named = before.positions().filter(lower => {
           gone_under.has(lower) or (met.has((upper, lower)) and said.has(lower))

@@ -3,7 +3,7 @@ import json { Json }
 import ../rules/campaign { Number, last_number }
 import ../rules/geometry { Pose }
 import ../rules/judge { Counts, solves }
-import ../rules/layout { Layout }
+import ../rules/layout { Layout, is_same_game }
 import ../rules/mat { mat_radius }
 import ../rules/stacking { Stacking }
 import ./hints { Hinting, Hints }
@@ -247,9 +247,7 @@ pub fn Progress.where_to_resume(self) -> Puzzle {
 
 // Anyone can edit what's saved, so it's none unless the player could have left the cards like that.
 pub fn Progress.layout(self, puzzle: Puzzle, start: Layout) -> Layout? {
-  claim if result is some(layout) {
-    layout.cards == start.cards and layout.allows_tucks == start.allows_tucks
-  }
+  claim if result is some(layout) { is_same_game(layout, start) }
 
   cards = (try @attempts.get(puzzle.id())).cards
   poses = cards.map(card => Pose.at(card.x, card.y).spun(card.degrees))

@@ -53,8 +53,8 @@ test "a card passes one that it overlaps just when it closes a weave's hole, and
     gone_past = passed(before, play.layout, card)
     expect gone_past.is_empty() != closes_a_hole(before, play.layout, card)
     if play.layout == before { continue }
-    expect (play.last_slip is none) == gone_past.is_empty()
-    expect gone_past.all(other => (play.last_slip?.past else []).has(other))
+    expect (play.forced_pass is none) == gone_past.is_empty()
+    expect gone_past.all(other => (play.forced_pass?.past else []).has(other))
   }
 }
 
@@ -79,7 +79,7 @@ test "so it is at every moment of a drag, wherever that wanders" {
 
   last = play.shown()
   play.release(1)
-  expect play.layout == last and play.last_slip is none
+  expect play.layout == last and play.forced_pass is none
 }
 
 test "however its cards are slid, a plain stack keeps its order" {
@@ -93,7 +93,7 @@ test "however its cards are slid, a plain stack keeps its order" {
   for card in start.positions() {
     play.select(card)
     play.nudge(Point {} - play.layout.poses[card].center)
-    expect play.last_slip is none
+    expect play.forced_pass is none
   }
 
   for upper in start.positions() {

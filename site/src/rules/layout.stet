@@ -52,8 +52,7 @@ pub fn Layout.new(take cards: List<Card>, take poses: List<Pose>, allows_tucks: 
 // The same cards under the same rules, lying another way. It's none if they couldn't lie like that.
 pub fn Layout.rearranged(self, take poses: List<Pose>, take stacking: Stacking) -> Layout? {
   claim if result is some(other) {
-    other.cards == @cards
-      and other.allows_tucks == @allows_tucks
+    is_same_game(other, self)
       and identical(other.poses, poses)
       and identical(other.stacking, stacking)
   }
@@ -118,10 +117,14 @@ pub fn Layout.card_at(self, point: Point) -> Int? {
   top
 }
 
+// They have the same cards, and the same leave to tuck.
+pub spec fn is_same_game(a: Layout, b: Layout) -> Bool {
+  a.cards == b.cards and a.allows_tucks == b.allows_tucks
+}
+
 // A move leaves the hand and the rules alone, and changes nothing about the other cards.
 pub spec fn moves_only(card: Int, before: Layout, after: Layout) -> Bool {
-  after.cards == before.cards
-    and after.allows_tucks == before.allows_tucks
+  is_same_game(after, before)
     and (every other in 0..before.size() {
       other == card or identical(after.poses[other], before.poses[other])
     })

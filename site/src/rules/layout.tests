@@ -48,7 +48,7 @@ test "round a hole, a tuck makes a loop in which no card is on top" {
   expect layout.card_at(Point { y: 35 }) == 2
 }
 
-test "a loop survives a small slide, and a card that closes its hole slips under" {
+test "a loop survives a small slide, and a card that closes its hole is forced under" {
   var layout = ring()
   layout.tuck(2, :down, 0)
   layout.place(2, Pose.at(33, 19, 30))

@@ -2,7 +2,7 @@
 //
 // The stacking has an order even for two cards that are apart, and a tuck can leave that at odds
 // with the cards between them. Only cards that overlap can make a weave.
-import ./layout { Layout }
+import ./layout { Layout, is_same_game }
 import ./stacking { Stacking }
 
 // Which cards rest on which, directly or by way of others.
@@ -43,8 +43,7 @@ spec fn keeps_every_overlap(layout: Layout, stacking: Stacking) -> Bool {
 
 // The same layout, with no loop left but those in real weaves.
 pub fn straightened(layout: Layout) -> Layout {
-  claim result.cards == layout.cards and identical(result.poses, layout.poses)
-  claim result.allows_tucks == layout.allows_tucks
+  claim is_same_game(result, layout) and identical(result.poses, layout.poses)
   claim if not layout.allows_tucks { identical(result, layout) }
   claim keeps_every_overlap(layout, result.stacking)
 

@@ -64,7 +64,7 @@ test "a weave is drawn as it's judged, and comes undone if its hole is closed" {
   expect not is_solved(tab)
 }
 
-test "a card that closes a weave's hole by the arrow keys is still said to have slipped" {
+test "a card that closes a weave's hole by the arrow keys is still said to have gone under" {
   set_time_limit(2m)
   tab = open_tab("/?challenge=19")
   copy_answer(tab, campaign.numbered(19))
