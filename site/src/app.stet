@@ -3,6 +3,7 @@ import widgets/shortcuts
 import widgets/toasts
 import ./game
 import ./play/commands { keys_for }
+import ./play/mending
 import ./play/progress { Progress }
 import ./views/coach { Coach }
 import ./views/goal { Goal, Request }
@@ -21,6 +22,7 @@ const config = site.Config { base: "./" }
 // Only these two write to storage, and they mustn't start afresh from a new Progress.
 claim never uses Storage.set except [game.save, game.set_aside]
 claim never uses Progress.new except [game.saved]
+claim never uses Progress.salvaged except [mending.read_save]
 
 view Page() {
   var keys = shortcuts.Listener()

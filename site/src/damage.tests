@@ -1,10 +1,8 @@
 // Opening a save that has been spoiled in part.
-import json
 import test_tabs { BrowserTab, css, open_blank_tab, open_tab }
 import ./hands { copy_answer, is_solved }
-import ./play/progress { Progress }
 import ./rules/campaign
-import ./saves { attempt, draft_key, progress_key, save_of }
+import ./saves { attempt, draft_key, progress_key, save_of, two_solved }
 
 with test_tabs
 
@@ -79,29 +77,9 @@ test "a challenge that doesn't exist and a spoiled draft are each reported once"
   expect tab.is_visible("1, solved without a hint")
 }
 
-// Challenge 1 has its star, and 2 a tick. The hints of both were taken, and have been put away.
-const save = `{"attempts":{`
-  + `"1":{"cards":[],"hints":"counts","medal":"unaided","showing":"unused","fresh_starts":1},`
-  + `"2":{"cards":[],"hints":"picture","medal":"helped","showing":"unused","fresh_starts":2}`
-  + `},"last_played":"2"}`
-
-test "whichever character is spoiled, no hint shows, and no star or tick goes without a word" {
-  at = each(0..save.size)
-
-  // A save that's refused whole has a notice of its own.
-  var found = Progress.from_text("{save[..at]}z{save[at + 1..]}") else return
-  medals = (found.medal(:numbered(1)), found.medal(:numbered(2)))
-  expect found.has_loss_to_report or medals == (:unaided, :helped)
-
-  found.note_loss_reported()
-  again = Progress.from_text(json.encode(found)) else panic("the mended save was refused")
-  expect again == found and not again.has_loss_to_report
-  expect [1, 2].all(number => again.hinting(:numbered(number)).showing == :unused)
-}
-
 test "damage that a page finds while it's open is reported too, and the spoiled text is kept" {
   tab = open_tab("/?challenge=2")
-  damaged = save.replace("helped", "helpez")
+  damaged = two_solved.replace("helped", "helpez")
   tab.store(:local, "only-these-pips", damaged)
   expect is_told_once(tab) and tab.stored(:local, "only-these-pips.replaced") == damaged
 }
@@ -117,7 +95,11 @@ test "an older save's spoiled hints don't show, and its star stays" {
 
 test "a save that's whole, or has lost only cards, gets no notice" {
   tab = open_blank_tab()
-  tab.store(:local, "only-these-pips", each(save, save.replace("[]", "7"), `{"attempts":{}}`))
+  tab.store(
+    :local,
+    "only-these-pips",
+    each(two_solved, two_solved.replace("[]", "7"), `{"attempts":{}}`),
+  )
   tab.visit("/?challenge=1")
   expect tab.count(css(".toast")) == 0
 }

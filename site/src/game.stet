@@ -5,6 +5,7 @@ import storage
 import widgets/toasts
 import ./play/commands { Action }
 import ./play/hints { Hinting }
+import ./play/mending { read_save }
 import ./play/play { Play }
 import ./play/progress { Progress }
 import ./play/puzzle { Puzzle, seed_count }
@@ -20,12 +21,8 @@ pub var current: Puzzle? = :numbered(1)
 pub var play = Play(campaign.numbered(1))
 pub var hinting = Hinting(:unused)
 
-live saved = storage.slot(
-  "only-these-pips",
-  Progress(),
-  from_text: Progress.from_text,
-  on.outside_change: catch_up(),
-)
+live saved =
+  storage.slot("only-these-pips", Progress(), from_text: read_save, on.outside_change: catch_up())
 
 // The draft has a slot of its own, so that it never touches the progress.
 live saved_draft =
@@ -38,7 +35,7 @@ fn read_draft(text: Str) -> Text? {
 
 pub live progress = @saved.value
 
-pub live hints = @hinting.showing
+pub live hints_showing = @hinting.showing
 pub live layout = @play.shown()
 pub live survey = judge.survey(@layout)
 pub live review = if @play.is_draft() { some(fairness.review(@layout)) } else { none }

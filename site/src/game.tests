@@ -1,9 +1,9 @@
 import random
 import test_tabs { BrowserTab, css, open_blank_tab, open_tab, role, wait }
-import ./hands { copy_answer, hold, is_solved, lies_at, table_of }
+import ./hands { copy_answer, hold, is_solved, lies_at, open_with_save, table_of }
 import ./rules/dealer
 import ./rules/geometry { Point, Pose }
-import ./saves { attempt, open_with_save, save_of }
+import ./saves { attempt, save_of }
 import ./wording
 
 with test_tabs

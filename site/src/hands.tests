@@ -5,6 +5,7 @@ import ./rules/challenge { Challenge }
 import ./rules/code
 import ./rules/geometry { Point, Pose }
 import ./rules/layout { Layout }
+import ./saves { progress_key }
 
 pub fn mat() -> Text { role(:img, "The mat") }
 
@@ -83,6 +84,14 @@ pub fn copy_answer(tab: BrowserTab, challenge: Challenge) {
 }
 
 pub fn is_solved(tab: BrowserTab) -> Bool { status(tab) == "Solved!" }
+
+// Opens the page in a browser that has this text for its progress.
+pub fn open_with_save(save: Str, address: Str) -> BrowserTab {
+  tab = open_blank_tab()
+  tab.store(:local, progress_key, save)
+  tab.visit(address)
+  tab
+}
 
 // Opens the draft, with its cards left like this.
 pub fn open_draft(layout: Layout, has_touch_screen: Bool = false) -> BrowserTab {

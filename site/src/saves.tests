@@ -1,5 +1,4 @@
 // What the browser keeps, for the tests that write it or read it back.
-import test_tabs { BrowserTab, open_blank_tab }
 
 // These are spelled out here, and not taken from game.stet, so that a changed key fails the tests.
 pub const progress_key = "only-these-pips"
@@ -17,10 +16,8 @@ pub fn save_of(attempts: [(Text, Text)], last_played: Str) -> Text {
   `{"attempts":{` + members + `},"last_played":"` + last_played + `"}`
 }
 
-// Opens the page in a browser that has this text for its progress.
-pub fn open_with_save(save: Str, address: Str) -> BrowserTab {
-  tab = open_blank_tab()
-  tab.store(:local, progress_key, save)
-  tab.visit(address)
-  tab
-}
+// Challenge 1 has its star, and 2 a tick. The hints of both were taken, and have been put away.
+pub const two_solved = `{"attempts":{`
+  + `"1":{"cards":[],"hints":"counts","medal":"unaided","showing":"unused","fresh_starts":1},`
+  + `"2":{"cards":[],"hints":"picture","medal":"helped","showing":"unused","fresh_starts":2}`
+  + `},"last_played":"2"}`

@@ -1,7 +1,7 @@
 // The sentences that the page makes from its numbers.
 import ./play/hints { Hints }
+import ./play/medal { Medal }
 import ./play/moves { ForcedPass }
-import ./play/progress { Medal }
 import ./play/puzzle { Puzzle }
 import ./rules/cards { Card, Suit }
 import ./rules/dealer { Style }
@@ -82,9 +82,13 @@ pub fn advice(wanted: Int, visible: Int, has_partial: Bool) -> Text {
 }
 
 // A damaged save can lose a star without any hint.
-pub fn star(medal: Medal, hints: Hints) -> Str {
+pub fn star(medal: Medal, hints_taken: Hints) -> Str {
   if medal == :unaided { return "This challenge has its star." }
-  if hints == :unused { "This challenge has no star." } else { "No star, since you took a hint." }
+  if hints_taken == :unused {
+    "This challenge has no star."
+  } else {
+    "No star, since you took a hint."
+  }
 }
 
 // What keeps a layout from counting, if anything does.

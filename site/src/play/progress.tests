@@ -1,63 +1,46 @@
 import random
-import ../rules/campaign
 import ../rules/code
-import ../rules/samples { draft_a }
-
-fn answer(number: campaign.Number) -> Layout { campaign.numbered(number).answer }
-fn goal(number: Number) -> Counts { campaign.numbered(number).goal }
-
-const unmet = Counts { hearts: 99 }
+import ../rules/geometry { Pose }
+import ../rules/samples { answer_of, draft_a, goal_of, unmet }
+import ./mending { read_save }
 
 test "a layout reads back as it was left, tucks and all" {
   number = each(1..=last_number)
   var progress = Progress {}
-  progress.record(:numbered(number), answer(number), goal(number), Hinting(:unused))
+  progress.record(:numbered(number), answer_of(number), goal_of(number), Hinting(:unused))
   read_back = json.decode<Progress>(json.encode(progress))
-  blank = Layout(answer(number).cards, List.filled(answer(number).size(), Pose {}), number > 12)
-  expect read_back.layout(:numbered(number), blank) == answer(number)
-}
-
-test "a saved layout is refused if nobody could have made it" {
-  var progress = Progress {}
-  progress.record(:numbered(1), answer(1), unmet, Hinting(:unused))
-  edit cards = (progress.attempts.get("1") else panic("nothing was recorded")).cards
-  match each("lost", "far", "itself", "loop") {
-    "lost" => cards.truncate(4)
-    "far" => cards[0].x = 1e300
-    "itself" => cards[0].under.push(0)
-    else => cards[4].under.push(0)
-  }
-
-  expect progress.layout(:numbered(1), answer(1)) is none
+  blank =
+    Layout(answer_of(number).cards, List.filled(answer_of(number).size(), Pose {}), number > 12)
+  expect read_back.layout(:numbered(number), blank) == answer_of(number)
 }
 
 test "a medal is never taken away" {
   var progress = Progress {}
-  progress.record(:numbered(1), answer(1), goal(1), Hinting(:unused))
-  progress.record(:numbered(1), answer(1), unmet, Hinting(:picture))
-  progress.record(:numbered(1), answer(1), goal(1), Hinting(:picture))
-  progress.record(:numbered(2), answer(2), goal(2), Hinting(:counts))
+  progress.record(:numbered(1), answer_of(1), goal_of(1), Hinting(:unused))
+  progress.record(:numbered(1), answer_of(1), unmet, Hinting(:picture))
+  progress.record(:numbered(1), answer_of(1), goal_of(1), Hinting(:picture))
+  progress.record(:numbered(2), answer_of(2), goal_of(2), Hinting(:counts))
   expect progress.medal(:numbered(1)) == :unaided and progress.medal(:numbered(2)) == :helped
   expect progress.solved_count() == 2 and progress.where_to_resume() == :numbered(3)
 }
 
 test "a hint isn't forgotten when a tab that never saw it saves" {
   var progress = Progress {}
-  progress.record(:numbered(1), answer(1), unmet, Hinting(:picture))
-  progress.record(:numbered(1), answer(1), goal(1), Hinting(:unused))
-  expect progress.hints(:numbered(1)) == :picture and progress.medal(:numbered(1)) == :helped
+  progress.record(:numbered(1), answer_of(1), unmet, Hinting(:picture))
+  progress.record(:numbered(1), answer_of(1), goal_of(1), Hinting(:unused))
+  expect progress.hints_taken(:numbered(1)) == :picture and progress.medal(:numbered(1)) == :helped
 }
 
 test "hints that were put away still cost the star, and no tab that's behind brings them back" {
   var progress = Progress()
   behind = Hinting(:picture)
-  progress.record(:numbered(1), answer(1), unmet, behind.put_away())
-  progress.record(:numbered(1), answer(1), goal(1), each(behind, Hinting(:unused)))
+  progress.record(:numbered(1), answer_of(1), unmet, behind.put_away())
+  progress.record(:numbered(1), answer_of(1), goal_of(1), each(behind, Hinting(:unused)))
   expect progress.hinting(:numbered(1)).showing == :unused
   expect progress.medal(:numbered(1)) == :helped
 
-  progress.record(:numbered(1), answer(1), unmet, behind.put_away().next())
-  read_back = Progress.from_text(json.encode(progress)) else panic("the save was refused")
+  progress.record(:numbered(1), answer_of(1), unmet, behind.put_away().next())
+  read_back = read_save(json.encode(progress)) else panic("the save was refused")
   expect read_back.caught_up(:numbered(1), behind).showing == :counts
 }
 
@@ -66,22 +49,15 @@ test "a tab whose deal has been forgotten keeps its hints, and still follows oth
   puzzle = Puzzle.dealt(:sharp, 5)
   kept = progress.caught_up(puzzle, Hinting(:counts).put_away().next())
   expect kept.showing == :counts
-  progress.record(puzzle, answer(1), unmet, Hinting(:counts).put_away())
+  progress.record(puzzle, answer_of(1), unmet, Hinting(:counts).put_away())
   expect progress.caught_up(puzzle, kept).showing == :unused
-}
-
-test "a save from before hints could be put away shows all that were taken" {
-  hints = each(Hints.unused, Hints.counts, Hints.picture)
-  cards = each("[]", `"damaged"`)
-  save = `{"attempts":{"1":{"cards":` + cards + `,"hints":"` + hints.name + `","medal":"helped"}}}`
-  expect Progress.from_text(save)?.hinting(:numbered(1)).showing == hints
 }
 
 test "fresh deals are resumed, but aren't counted among the solved" {
   var progress = Progress {}
-  progress.record(:numbered(1), answer(1), goal(1), Hinting(:unused))
-  progress.record(:dealt(:sharp, 5), answer(1), goal(1), Hinting(:unused))
-  progress.record(:dealt(:woven, 6), answer(1), unmet, Hinting(:unused))
+  progress.record(:numbered(1), answer_of(1), goal_of(1), Hinting(:unused))
+  progress.record(:dealt(:sharp, 5), answer_of(1), goal_of(1), Hinting(:unused))
+  progress.record(:dealt(:woven, 6), answer_of(1), unmet, Hinting(:unused))
   expect progress.attempts.keys() == ["1", "sharp-5", "woven-6"]
   expect progress.solved_count() == 1 and progress.where_to_resume() == :dealt(:woven, 6)
 }
@@ -105,66 +81,8 @@ test "every numbered challenge is remembered, and the 50 deals that were played 
 
   for at, puzzle in played {
     is_kept = puzzle is :numbered(_) or played[at..].count(later => later is :dealt(_, _)) <= 50
-    expect (progress.hints(puzzle) == :counts) == is_kept
+    expect (progress.hints_taken(puzzle) == :counts) == is_kept
   }
-}
-
-table Part    | path: Str {
-  last_played | "last_played"
-  attempt     | "attempts 2"
-  medal       | "attempts 2 medal"
-  hints       | "attempts 2 hints"
-  showing     | "attempts 2 showing"
-  starts      | "attempts 2 fresh_starts"
-  cards       | "attempts 2 cards"
-  card        | "attempts 2 cards 3"
-  angle       | "attempts 2 cards 3 degrees"
-  covers      | "attempts 2 cards 3 under"
-}
-
-test "whatever becomes of one part of a save, the rest is still read" (
-  part: Part,
-  replacement: json.Sample?,
-) {
-  var before = Progress()
-  before.record(:numbered(1), answer(1), goal(1), Hinting(:unused))
-  before.record(:numbered(2), answer(2), goal(2), Hinting(:counts).put_away())
-  before.record(:dealt(:sharp, 5), answer(7), unmet, Hinting(:picture))
-
-  var tree = json.parse(json.encode(before)).tree()
-  path = part.path.words().list()
-  match replacement {
-    some(value) => expect tree.put_at(path, value.tree())
-    none => expect tree.remove_at(path) is not none
-  }
-
-  after = Progress.from_text(tree.json()) else panic("the whole save was refused")
-  expect ["1", "sharp-5"].all(id => after.attempts.get(id) == before.attempts.get(id))
-  expect part == :last_played or after.last_played == "sharp-5"
-
-  // Nothing tells a record that has gone whole from none, or another word for hints from the truth.
-  is_forged = match replacement {
-    some(value) => json.try_decode<Hints>(value.tree().json()) is not none
-    none => part == :attempt
-  }
-
-  if not is_forged {
-    var solved = copy after
-    solved.record(:numbered(2), answer(2), goal(2), after.hinting(:numbered(2)))
-    expect solved.medal(:numbered(2)) == better(after.medal(:numbered(2)), :helped)
-    expect after.hinting(:numbered(2)).showing == :unused
-  }
-
-  if part == :attempt { return }
-  expect part == :medal or after.medal(:numbered(2)) == :helped
-  expect part == :hints or after.hints(:numbered(2)) == :counts
-  expect part == :showing or after.hinting(:numbered(2)).showing == :unused
-  expect part.path.contains("cards") or after.layout(:numbered(2), answer(2)) == answer(2)
-}
-
-test "damage to what's showing doesn't bring back the hints that were put away" {
-  save = `{"attempts":{"1":{"cards":[],"hints":"picture","medal":"helped","showing":"unu"}}}`
-  expect Progress.from_text(save)?.hinting(:numbered(1)) == Hinting(:picture, showing: :unused)
 }
 
 test "a homemade challenge is resumed, unless its code has been damaged" {

@@ -21,6 +21,10 @@ pub fn Puzzle.id(self) -> Text {
   }
 }
 
+// Whether an id is that of a fresh deal or a homemade challenge. Those have a hyphen, and a number
+// has none. Every move asks this of every saved id, so it doesn't read the rest.
+pub fn is_deal(id: Text) -> Bool { id.has('-') }
+
 pub fn Puzzle.from_id(id: Str) -> Puzzle? {
   if id.strip_prefix("own-") is some(written) { return :homemade(written) }
   (first, rest) = id.cut('-')
@@ -74,5 +78,9 @@ pub fn Puzzle.title(self) -> Text {
 }
 
 test "an id reads back" (puzzle: Puzzle) { expect Puzzle.from_id(puzzle.id()) == puzzle }
+
+test "every id but a numbered challenge's is a deal's" (puzzle: Puzzle) {
+  expect is_deal(puzzle.id()) == (puzzle is not :numbered(_))
+}
 
 expect Puzzle.from_id(each("", "0", "25", "-1", "sharp", "sharp-", "sharp--1", "blunt-1")) is none

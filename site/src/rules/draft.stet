@@ -5,7 +5,7 @@ import ./challenge { fan_of, is_hand }
 import ./code { rounded }
 import ./geometry { Pose }
 import ./layout { Layout }
-import ./mat { is_on_mat, mat_radius, pushed_onto_mat }
+import ./mat { is_in_reach, is_on_mat, pushed_onto_mat }
 import ./order { as_plain_stack }
 import ./stacking { Stacking }
 
@@ -43,8 +43,7 @@ pub fn from_code(written: Str) -> Layout? {
   claim if result is some(draft) { is_hand(draft.cards) }
 
   draft = try code.read(written)
-  is_in_reach = draft.poses.all(pose => pose.center.length() <= mat_radius + 1.0)
-  if is_hand(draft.cards) and is_in_reach { draft } else { none }
+  if is_hand(draft.cards) and draft.poses.all(is_in_reach) { draft } else { none }
 }
 
 // The new card goes on top, in the middle.

@@ -13,6 +13,10 @@ pub fn overhang(pose: Pose) -> F64 {
 
 pub fn is_on_mat(pose: Pose) -> Bool { overhang(pose) <= 0.0 }
 
+// A card can be pulled off the mat until its center is on the rim. Rounding may leave that a hair
+// outside, so a saved card is allowed a millimeter more.
+pub fn is_in_reach(pose: Pose) -> Bool { pose.center.length() <= mat_radius + 1.0 }
+
 // Slides a card straight toward the middle, until it's just inside the rim.
 pub fn pushed_onto_mat(pose: Pose) -> Pose {
   if is_on_mat(pose) { return pose }

@@ -1,12 +1,20 @@
 // Layouts that several files' tests start from.
 import random
+import ./campaign { Number }
 import ./cards { Card, deck }
 import ./geometry { Pose, direction }
+import ./judge { Counts }
 import ./layout { Layout }
 
 pub fn card_named(name: Str) -> Card {
   deck.first_where(card => card.short_name() == name) else panic("there's no {name}")
 }
+
+pub fn answer_of(number: Number) -> Layout { campaign.numbered(number).answer }
+pub fn goal_of(number: Number) -> Counts { campaign.numbered(number).goal }
+
+// No layout meets this goal.
+pub const unmet = Counts { hearts: 99 }
 
 // Upright cards from the bottom up, each so many millimeters right of the mat's middle.
 pub fn upright(cards: [(Str, F64)]) -> Layout {

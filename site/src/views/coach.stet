@@ -9,8 +9,8 @@ import ./picture { Cards, Mat }
 pub view Coach(puzzle: Puzzle, answer: Layout) {
   live edge = mat_radius + 4.0
 
-  <aside id="coach" class="coach" class.answer={game.hints == :picture} aria-live="polite">
-    match game.hints {
+  <aside id="coach" class="coach" class.answer={game.hints_showing == :picture} aria-live="polite">
+    match game.hints_showing {
       :unused => <p>{wording.tip(puzzle)}</p>
       :counts => <p>"Each of your cards now says how many of its pips show in one answer."</p>
       :picture => {

@@ -29,7 +29,7 @@ view Slot(card: Int, found: Finding) {
       </svg>
     </button>
     <small class="showing">"{found.count(:visible)} of {found.card.rank}"</small>
-    if game.hints != :unused and game.play.challenge is some(challenge) {
+    if game.hints_showing != :unused and game.play.challenge is some(challenge) {
       <small class="aim">"aim: {pips_to_show(challenge, found.card)}"</small>
     }
   </div>

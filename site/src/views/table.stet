@@ -32,7 +32,7 @@ pub view Table() {
       bottom="Drag to slide · Turn a knob to spin"
     />
     <Cards layout={game.layout} name="table"/>
-    if game.hints == :picture
+    if game.hints_showing == :picture
         and game.play.challenge is some(challenge)
         and game.play.selected is some(card) {
       face = game.layout.cards[card]

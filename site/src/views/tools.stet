@@ -109,15 +109,15 @@ pub view HistoryTools() {
     if not game.play.is_draft() {
       <button
         id="hint"
-        disabled={game.hints == :picture or game.is_solved}
+        disabled={game.hints_showing == :picture or game.is_solved}
         on.click={ask_for_hint(event)}
       >
         <Icon name={icons.lightbulb}/>
-        if game.hints == :unused { "Hint" } else { "Answer" }
+        if game.hints_showing == :unused { "Hint" } else { "Answer" }
       </button>
     }
   </div>
-  if game.hints != :unused {
+  if game.hints_showing != :unused {
     <button class="afresh" on.click={play_afresh()}>
       <Icon name={icons.lightbulb_off}/>
       "Play it afresh"
@@ -141,7 +141,7 @@ action run_in_place(step: Action) {
 fn ask_for_hint(event: PointerEvent) {
   if event.click_count > 1 { return }
   game.take_hint()
-  if game.hints == :picture { Window.scroll_into_view("coach") }
+  if game.hints_showing == :picture { Window.scroll_into_view("coach") }
 }
 
 fn play_afresh() {
