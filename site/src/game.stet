@@ -109,8 +109,10 @@ fn warn(text: Str) { toasts.show(text, kind: :warning, duration: 0s) }
 // Any real change moves a slot's unreadable text to another key, so the next visit has nothing to
 // report.
 pub fn set_aside() {
-  if @saved.is_unreadable { @saved.change(it => it.resume_at(:numbered(1))) }
-  if @progress.has_loss_to_report { @saved.change(it => it.note_loss_reported()) }
+  if @saved.is_unreadable or @progress.has_loss_to_report {
+    @saved.change(it => it.note_loss_reported())
+  }
+
   if @saved_draft.is_unreadable { @saved_draft.set(code.write(draft.first_draft())) }
 }
 

@@ -16,8 +16,7 @@ const deals_kept = 50
 pub type Progress {
   pub readonly attempts: Map<Text, Attempt> = Map(),
   last_played: Text = "",
-  // A star, a tick or a record of hints couldn't be read, and the player hasn't been told. It's
-  // part of the save, so that clearing it is a change, which writes over the damaged text.
+  // A star, a tick or a record of hints couldn't be read, and the player hasn't been told.
   pub readonly has_loss_to_report: Bool = false,
 }
   claim every method {
@@ -95,16 +94,14 @@ pub fn Progress.record(edit self, puzzle: Puzzle, layout: Layout, goal: Counts, 
   @last_played = id
 }
 
-pub fn Progress.resume_at(edit self, puzzle: Puzzle) {
-  claim identical(@attempts, old @attempts)
-
-  @last_played = puzzle.id()
-}
-
+// Storage writes over damaged text only when the save changes, so this changes both a mended save
+// and the new one that stands in for an unreadable one. That would resume at challenge 1 anyway.
 pub fn Progress.note_loss_reported(edit self) {
-  claim identical(self, Progress { ..old self, has_loss_to_report: false })
+  claim identical(@attempts, old @attempts) and not @has_loss_to_report
+  claim old @last_played == "" or @last_played == old @last_played
 
   @has_loss_to_report = false
+  if @last_played == "" { @last_played = Puzzle.numbered(1).id() }
 }
 
 pub fn Progress.medal(self, puzzle: Puzzle) -> Medal {

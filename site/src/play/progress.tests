@@ -92,3 +92,14 @@ test "a homemade challenge is resumed, unless its code has been damaged" {
   progress.record(:homemade(written), draft_a(), unmet, Hinting(:unused))
   expect progress.where_to_resume() == if is_resumed { :homemade(written) } else { :numbered(1) }
 }
+
+test "noting a loss changes a new save, and never where a save resumes" {
+  var progress = Progress.salvaged(Map(), each("", "7"), has_loss_to_report: false)
+  if each(false, true) {
+    progress.attempts["1"] = Attempt([], :helped, Hinting(:counts))
+  }
+
+  before = copy progress
+  progress.note_loss_reported()
+  expect progress != Progress() and progress.where_to_resume() == before.where_to_resume()
+}
