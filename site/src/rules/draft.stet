@@ -6,7 +6,7 @@ import ./code { rounded }
 import ./geometry { Pose }
 import ./layout { Layout }
 import ./mat { is_in_reach, is_on_mat, pushed_onto_mat }
-import ./order { as_plain_stack }
+import ./plain_stack { as_plain_stack }
 import ./stacking { Stacking }
 
 // A draft's cards lie only where a link can say that they do, so what's judged is what's sent.

@@ -83,25 +83,33 @@ pub fn Review.count(self, reason: Reason) -> Int {
     :off_mat => @survey.off_mat_count()
     :near_rim => @flaws.count(card => card.is_near_rim)
     :partial => @survey.partial_count()
-    :near_edge => @flaws.sum(card => card.near_edge.count(is_near => is_near))
+    :near_edge => @near_edge_count()
     :tight_hole => @flaws.count(card => card.is_round_tight_hole)
     :solved_by_fan => Int(@is_solved_by_fan)
   }
 }
 
-pub fn Review.has(self, reason: Reason) -> Bool {
-  match reason {
-    :off_mat => @survey.findings.any(found => not found.is_on_mat)
-    :near_rim => @flaws.any(card => card.is_near_rim)
-    :partial => @survey.findings.any(found => found.sights.has(:partial))
-    :near_edge => @flaws.any(card => card.near_edge.has(true))
-    :tight_hole => @flaws.any(card => card.is_round_tight_hole)
-    :solved_by_fan => @is_solved_by_fan
-  }
+fn Review.near_edge_count(self) -> Int {
+  claim (result == 0) == @flaws.all(card => not card.near_edge.has(true))
+
+  @flaws.sum(card => card.near_edge.count(is_near => is_near))
 }
 
+pub fn Review.has(self, reason: Reason) -> Bool { @count(reason) != 0 }
+
 // The page lists the reasons, so it never calls a draft unfair without saying why.
-pub fn Review.is_fair(self) -> Bool { not Reason.all.any(reason => @has(reason)) }
+pub fn Review.is_fair(self) -> Bool {
+  claim result
+    == (@survey.findings.all(found => found.is_on_mat and not found.sights.has(:partial))
+      and @flaws.all(
+        card => not card.is_near_rim
+          and not card.near_edge.has(true)
+          and not card.is_round_tight_hole
+      )
+      and not @is_solved_by_fan)
+
+  not Reason.all.any(reason => @has(reason))
+}
 
 // A draft is fair by the same rules as every other challenge.
 pub proof fn fair_means_a_challenge(layout: Layout) {
@@ -109,24 +117,26 @@ pub proof fn fair_means_a_challenge(layout: Layout) {
   claim review(layout).is_fair() == (Challenge.from_answer(layout) is not none)
 
   spec found = review(layout)
-  spec is_legal = not found.has(:off_mat) and not found.has(:partial)
-  spec has_room =
-    not found.has(:near_rim) and not found.has(:near_edge) and not found.has(:tight_hole)
+  spec is_legal = found.survey.findings.all(it => it.is_on_mat and not it.sights.has(:partial))
+  spec is_near_rim = found.flaws.any(card => card.is_near_rim)
+  spec is_near_edge = found.flaws.any(card => card.near_edge.has(true))
+  spec is_tight = found.flaws.any(card => card.is_round_tight_hole)
+  spec has_room = not is_near_rim and not is_near_edge and not is_tight
   prove found.is_fair() == (is_legal and has_room and not found.is_solved_by_fan)
   prove is_legal == solves(layout, survey(layout).visible())
   prove if is_legal {
-    found.has(:near_rim) == not every pose in layout.poses { overhang(pose) <= -2.5 }
+    is_near_rim == not every pose in layout.poses { overhang(pose) <= -2.5 }
   }
 
   prove if is_legal {
-    found.has(:near_edge) == not every card in 0..layout.size() {
+    is_near_edge == not every card in 0..layout.size() {
       every at, sight in sights(layout, card, margin: 2.5) {
         sight != :partial and sight == sights(layout, card, margin: -2.5)[at]
       }
     }
   }
 
-  prove found.has(:tight_hole)
+  prove is_tight
     == not every a in 0..layout.size(), b in 0..a, c in 0..a { not is_tight_loop(layout, a, b, c) }
 
   prove if is_legal { has_room == has_slack(layout) }

@@ -68,7 +68,7 @@ pub fn sights(layout: Layout, card: Int, margin: F64 = 0.0) -> List<Sight> {
   }
 
   (face, pose) = (layout.cards[card], layout.poses[card])
-  covers = layout.cards_over(card).map(other => Footprint { pose: layout.poses[other], margin })
+  covers = layout.footprints(layout.cards_over(card), margin)
   prove layout.positions() == range_list(0, layout.cards.size)
   prove layout.cards_over(card)
     == range_list(0, layout.cards.size).filter(other => layout.stacking.is_over(other, card))

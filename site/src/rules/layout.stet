@@ -100,17 +100,25 @@ pub fn Layout.cards_over(self, card: Int) -> List<Int> {
   @positions().filter(other => @is_over(other, card))
 }
 
-// Here too, the cards are taken in a fixed order.
+// The ground that a card covers, if it were larger by `margin` all round.
+pub fn Layout.footprint(self, card: Int, margin: F64 = 0.0) -> Footprint {
+  Footprint { pose: @poses[card], margin }
+}
+
+pub fn Layout.footprints(self, cards: [Int], margin: F64 = 0.0) -> List<Footprint> {
+  cards.map(card => @footprint(card, margin))
+}
+
+// The cards are taken in a fixed order, so that rounding can't make the answer depend on it.
 pub fn Layout.are_touching(self, a: Int, b: Int) -> Bool {
-  (first, last) = (@poses[min(a, b)], @poses[max(a, b)])
-  a != b and share_ground([Footprint { pose: first }, Footprint { pose: last }])
+  a != b and share_ground([@footprint(min(a, b)), @footprint(max(a, b))])
 }
 
 // The card that shows at this spot.
 pub fn Layout.card_at(self, point: Point) -> Int? {
   var top: Int? = none
-  for card, pose in @poses {
-    if (Footprint { pose }).distance_to(point) > 0.0 { continue }
+  for card in 0..@size() {
+    if @footprint(card).distance_to(point) > 0.0 { continue }
     if top.map(other => @is_over(card, other)) else true { top = card }
   }
 

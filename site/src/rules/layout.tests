@@ -82,7 +82,7 @@ test "after any moves, every spot has one card that's over all the others there"
       point = Point { x: F64(x), y: F64(y) }
       top = layout.card_at(point) else continue
       for card in layout.cards_over(top) {
-        expect (Footprint { pose: layout.poses[card] }).distance_to(point) > -0.01
+        expect layout.footprint(card).distance_to(point) > -0.01
       }
     }
   }

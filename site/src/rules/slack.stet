@@ -57,8 +57,7 @@ pub fn has_tight_hole(layout: Layout, a: Int, b: Int, c: Int) -> Bool {
   claim result == is_tight_loop(layout, a, b, c)
 
   if not layout.stacking.is_loop(a, b, c) { return false }
-  grown = [a, b, c].map(card => Footprint { pose: layout.poses[card], margin: slack })
-  share_ground(grown) and are_woven(layout, a, b, c)
+  share_ground(layout.footprints([a, b, c], margin: slack)) and are_woven(layout, a, b, c)
 }
 
 pub spec fn is_tight_loop(layout: Layout, a: Int, b: Int, c: Int) -> Bool {

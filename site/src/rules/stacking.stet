@@ -83,6 +83,14 @@ pub fn Stacking.has_loop(self, size: Size) -> Bool {
   false
 }
 
+// Whether one card is earlier than the other, in a list that has both. It's the earlier if a search
+// for either of them finds it, which takes one pass.
+pub fn comes_before(order: [Int], card: Int, other: Int) -> Bool {
+  order.first_where(it => it == card or it == other) == card
+}
+
+expect comes_before([2, 0, 1], 2, 1) and not comes_before([2, 0, 1], 1, 0)
+
 pub type Way = up | down
 
 // Whether a card is over the other, if the way is up, or under it, if that's down.

@@ -1,7 +1,8 @@
 // How to build an answer by hand: lay its cards in a plain stack, and then slip some under others.
-import ./footprint { Footprint, share_ground }
+import ./footprint { share_ground }
 import ./layout { Layout }
 import ./slack { slack }
+import ./stacking { comes_before }
 import ./weave { straightened }
 
 // `slight` cards may touch or not, if one of them is out of place by as much as the slack allows.
@@ -42,14 +43,12 @@ fn highest_first(wanted: Layout, slips: [Pair], card: Int) -> List<Pair> {
 }
 
 fn contact(layout: Layout, a: Int, b: Int) -> Contact {
-  (one, other) = (layout.poses[a], Footprint { pose: layout.poses[b] })
-  if share_ground([Footprint { pose: one, margin: -slack }, other]) { return :firm }
-  if share_ground([Footprint { pose: one, margin: slack }, other]) { :slight } else { :apart }
+  other = layout.footprint(b)
+  if share_ground([layout.footprint(a, margin: -slack), other]) { return :firm }
+  if share_ground([layout.footprint(a, margin: slack), other]) { :slight } else { :apart }
 }
 
-fn is_upside_down(pair: Pair, order: [Int]) -> Bool {
-  order.first_where(card => card == pair.upper or card == pair.lower) == pair.upper
-}
+fn is_upside_down(pair: Pair, order: [Int]) -> Bool { comes_before(order, pair.upper, pair.lower) }
 
 // Six cards have 720.
 fn orders_of(cards: [Int]) -> List<List<Int>> {

@@ -4,7 +4,7 @@ import ./challenge { Challenge }
 import ./dealer { Style }
 import ./geometry { Pose, direction }
 import ./judge { solves }
-import ./order { as_plain_stack }
+import ./plain_stack { as_plain_stack }
 import ./samples { tangle }
 
 test "a dealer's answer takes one firm slip if it's woven, and otherwise none" {

@@ -3,7 +3,7 @@ import browser
 import icons { Icon }
 import ../game
 import ../play/commands { Action }
-import ../rules/order { as_plain_stack }
+import ../rules/plain_stack { as_plain_stack }
 import ./picker { Picker }
 
 const spin_step = 5.0

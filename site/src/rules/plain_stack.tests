@@ -12,7 +12,7 @@ fn spots(layout: Layout, per_millimeter: F64) -> List<(Point, Int, List<Int>)> {
       point = Point { x: F64(x), y: F64(y) } / per_millimeter
       top = layout.card_at(point) else continue
       beneath = layout.positions().filter(card => {
-        card != top and (Footprint { pose: layout.poses[card] }).distance_to(point) < 0.0
+        card != top and layout.footprint(card).distance_to(point) < 0.0
       })
 
       found.push((point, top, beneath))
