@@ -5,14 +5,18 @@ import ./game
 import ./play/commands { keys_for }
 import ./play/mending
 import ./play/progress { Progress }
+import ./views/card_tools { CardTools }
 import ./views/coach { Coach }
 import ./views/goal { Goal, Request }
 import ./views/hand { Hand }
+import ./views/hand_tools { HandTools }
+import ./views/hint_tools { AfreshButton, HintButton }
+import ./views/history_tools { HistoryTools }
 import ./views/masthead { Masthead }
 import ./views/sending { Sending }
 import ./views/standing { Standing }
 import ./views/table { Table }
-import ./views/tools { CardTools, HandTools, HistoryTools, TuckSwitch }
+import ./views/tuck_switch { TuckSwitch }
 import ./views/tucks { Tucks }
 import ./views/verdict { Verdict }
 import ./views/victory { Victory }
@@ -56,7 +60,10 @@ view Page() {
       <CardTools/>
       if game.play.is_draft() { <TuckSwitch/> }
       if game.layout.allows_tucks { <Tucks/> }
-      <HistoryTools/>
+      <HistoryTools>
+        if not game.play.is_draft() { <HintButton/> }
+      </HistoryTools>
+      if game.hints_showing != :unused { <AfreshButton/> }
     </section>
     if not game.is_solved
         and game.current is some(puzzle)

@@ -1,6 +1,6 @@
 // Which challenge is meant, and how an address names it.
 import ../rules/campaign { Number }
-import ../rules/challenge { Challenge }
+import ../rules/challenge { Challenge, most_cards }
 import ../rules/code
 import ../rules/dealer { Style }
 import ../rules/judge { survey }
@@ -35,7 +35,7 @@ pub fn Puzzle.from_id(id: Str) -> Puzzle? {
 // The challenge that a draft makes, if it's fair. The code is read back as a friend's page would
 // read it, so no link is offered that opens anything else.
 pub fn Puzzle.from_draft(draft: Layout) -> Puzzle? {
-  require draft.size() <= 6
+  require draft.size() <= most_cards
   claim if result is some(puzzle) {
     puzzle is :homemade(_)
       and puzzle.challenge() is some(opened)

@@ -6,6 +6,10 @@ import ./layout { Layout }
 import ./mat { pushed_onto_mat }
 import ./slack { has_slack }
 
+// The claims spell these out, so that they're held to them too.
+pub const fewest_cards = 5
+pub const most_cards = 6
+
 pub type Challenge {
   pub readonly goal: Counts,
   pub readonly start: Layout,
@@ -38,7 +42,7 @@ pub fn is_hand(cards: [Card]) -> Bool {
     == (5 <= cards.size <= 6
       and every later in 0..cards.size, earlier in 0..later { cards[earlier] != cards[later] })
 
-  5 <= cards.size <= 6 and cards.all(card => cards.count(other => other == card) == 1)
+  fewest_cards <= cards.size <= most_cards and cards.all(card => cards.count(other => other == card) == 1)
 }
 
 // The cards start in a fan, as if they'd been held in a hand. They're sorted, so that their order

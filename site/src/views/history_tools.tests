@@ -28,7 +28,7 @@ test "Undo and Redo stay under a finger as a win goes and comes" {
   }
 }
 
-test "and so they do as a draft's tuck buttons go and come" {
+test "Undo and Redo stay under a finger as a draft's tuck buttons go and come" {
   tab = open_tab("/?draft")
   tab.resize(390, 740)
   tab.click("Allow tucks")
