@@ -1,12 +1,15 @@
 // Putting the hints away with Play it afresh.
 import random
-import test_tabs { BrowserTab, css, open_blank_tab, open_tab, role }
-import ./hands { copy_answer, hold, in_sight, is_solved, lies_at, pose_of, table_of }
+import test_tabs { BrowserTab, css, open_tab, role }
 import ./rules/campaign
-import ./rules/code
 import ./rules/dealer
 import ./rules/geometry { Point }
-import ./rules/samples { draft_a }
+import ./testing/hands {
+  copy_answer, hold, in_sight, is_solved, lies_at, link_to, move_a_card, open_page, pose_of,
+  table_of,
+}
+import ./testing/samples { draft_a }
+import ./testing/saves { attempt, save_of }
 
 with test_tabs
 
@@ -25,10 +28,6 @@ fn shows_aims_alone(tab: BrowserTab) -> Bool {
 }
 
 fn has_selection(tab: BrowserTab) -> Bool { tab.count(css(".slot [aria-pressed='true']")) > 0 }
-
-fn move_a_card(tab: BrowserTab) {
-  for key in ["1", "shift+down"] { tab.press(key) }
-}
 
 fn take_both_hints(tab: BrowserTab) {
   tab.click("Hint")
@@ -51,7 +50,7 @@ test "the challenge looks as it first did, and Undo brings back the cards but no
   tab = open_tab("/?challenge=1")
   (fan, six) = (table_of(tab), pose_of(tab, "6♥"))
   take_both_hints(tab)
-  move_a_card(tab)
+  move_a_card(tab, card: 1)
   expect has_selection(tab) and tab.count(css(".target")) == 1 and tab.count(css(".answer")) == 1
   tab.click(afresh)
   expect table_of(tab) == fan and in_sight(tab) == "1 0 0 4" and not has_selection(tab)
@@ -173,11 +172,8 @@ test "a double click doesn't go on to ask for a hint" {
 }
 
 test "it fits a phone, and a homemade challenge's link doesn't bring the hints back" {
-  link = "/?challenge=own-{code.write(draft_a())}"
-  tab = open_blank_tab()
-  tab.add_touch_screen()
-  tab.resize(320, 640)
-  tab.visit(link)
+  link = link_to(draft_a())
+  tab = open_page(link, has_touch_screen: true, window: (320, 640))
   for button in ["Hint", "Answer", afresh] {
     box = tab.bounding_box(button)
     expect box.x >= 0.0 and box.x + box.width <= 320.0 and not tab.overflows_horizontally(button)
@@ -204,10 +200,8 @@ test "a hint that's been put away still costs the star" {
 
 test "an older save shows its hints until they're put away, and keeps its star or tick" {
   (medal, label) = each(("unaided", "1, solved without a hint"), ("helped", "1, solved"))
-  tab = open_blank_tab()
-  attempt = `{"cards":[],"hints":"picture","medal":"` + medal + `"}`
-  tab.store(:local, "only-these-pips", `{"attempts":{"1":` + attempt + `},"last_played":"1"}`)
-  tab.visit("/?challenge=1")
+  save = save_of([("1", attempt("picture", medal))], last_played: "1")
+  tab = open_page("/?challenge=1", save)
   expect tab.is_visible(role(:img, "One answer")) and tab.count(css(".aim")) == 5
   tab.click(afresh)
   tab.reload()

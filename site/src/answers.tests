@@ -1,7 +1,6 @@
 // Following the steps that Answer gives, word for word.
 import random
 import test_tabs { css, open_tab }
-import ./hands { in_sight, is_solved, lay_on_top }
 import ./rules/campaign
 import ./rules/cards { Card }
 import ./rules/challenge { Challenge }
@@ -10,7 +9,8 @@ import ./rules/dealer
 import ./rules/geometry { Point, Pose, direction }
 import ./rules/judge { solves }
 import ./rules/layout { Layout }
-import ./rules/samples { card_named }
+import ./testing/hands { in_sight, is_solved, lay_on_top }
+import ./testing/samples { card_named }
 import ./wording
 
 data SaidSlip { card: Card, under: Card, is_if_they_touch: Bool }

@@ -1,10 +1,11 @@
 import test_tabs { css, open_tab, role }
-import ./hands { copy_answer, drag, hold, in_sight, is_solved, lies_at, status }
 import ./rules/campaign
 import ./rules/cards { Card, Suit }
-import ./rules/code
 import ./rules/geometry { Point, Pose }
 import ./rules/layout { Layout }
+import ./testing/hands {
+  copy_answer, drag, hold, in_sight, is_solved, lies_at, link_to, showing, status,
+}
 
 with test_tabs
 
@@ -49,15 +50,15 @@ test "a layout is solved when the card is put down, and only while it stays righ
 
 test "the buttons restack and spin the selected card, and take that back" {
   tab = open_tab("/")
-  expect tab.texts(css(".showing")) == ["1 of 6", "0 of 1", "0 of 3", "0 of 2", "4 of 4"]
+  expect showing(tab) == ["1 of 6", "0 of 1", "0 of 3", "0 of 2", "4 of 4"]
   expect ["To top", "Spin left", "Undo", "Redo", "Start over"].all(it => tab.is_disabled(it))
   tab.click("6 of hearts")
   tab.click("To top")
-  expect tab.texts(css(".showing"))[0] == "6 of 6"
+  expect showing(tab)[0] == "6 of 6"
   tab.click("To bottom")
-  expect tab.texts(css(".showing"))[0] == "1 of 6"
+  expect showing(tab)[0] == "1 of 6"
   tab.click("Undo")
-  expect tab.texts(css(".showing"))[0] == "6 of 6"
+  expect showing(tab)[0] == "6 of 6"
 
   tab.click("3 of diamonds")
   tab.click("Spin right")
@@ -76,7 +77,7 @@ test "the keys select, slide, spin and restack" {
     tab.press(key)
   }
 
-  expect lies_at(tab, "3♦", Pose.at(1, -5, 14)) and tab.texts(css(".showing"))[2] == "3 of 3"
+  expect lies_at(tab, "3♦", Pose.at(1, -5, 14)) and showing(tab)[2] == "3 of 3"
   tab.press("ctrl+z")
   tab.press("ctrl+z")
   expect lies_at(tab, "3♦", Pose.at(0, -14))
@@ -160,8 +161,8 @@ test "a screen reader is told each suit's name in the number that fits" {
   suit = each(Suit.all)
   for (rank, noun) in [(1, suit.name[..suit.name.size - 1]), (3, suit.name)] {
     hidden = [4, 5, 6, 7].map(other => Card { rank: other, suit })
-    pile = Layout(hidden + [Card { rank, suit }], List.filled(5, Pose {}), false)
-    tab = open_tab("/?challenge=own-{code.write(pile)}")
+    pile = Layout(hidden + [Card { rank, suit }], List.filled(5, Pose {}), allows_tucks: false)
+    tab = open_tab(link_to(pile))
     expect tab.texts(css(".wanted"))[Int(suit)] == "{rank} {noun} wanted"
     expect not tab.screen().contains("1 {suit.name}")
   }

@@ -1,8 +1,8 @@
 // Opening a save that has been spoiled in part.
-import test_tabs { BrowserTab, css, open_blank_tab, open_tab }
-import ./hands { copy_answer, is_solved }
+import test_tabs { BrowserTab, css, open_tab }
 import ./rules/campaign
-import ./saves { attempt, draft_key, progress_key, save_of, two_solved }
+import ./testing/hands { copy_answer, is_solved, open_page, toast_count }
+import ./testing/saves { attempt, progress_key, save_of, two_solved }
 
 with test_tabs
 
@@ -11,19 +11,16 @@ const notice = "Part of your saved progress couldn't be read. The rest has been 
 // No page is open meanwhile, so it's the next visit that finds the damage.
 fn spoiled(tab: BrowserTab, good: Str, bad: Str) -> BrowserTab {
   address = tab.address()
-  (before, some(after)) = (tab.stored(:local, "only-these-pips") else "").cut_text(good)
-    else panic("the save has no {good}")
+  (before, some(after)) =
+    (tab.stored(:local, progress_key) else "").cut_text(good) else panic("the save has no {good}")
   tab.close()
-  next = open_blank_tab()
-  next.store(:local, "only-these-pips", "{before}{bad}{after}")
-  next.visit(address)
-  next
+  open_page(address, save: "{before}{bad}{after}")
 }
 
 fn is_told_once(tab: BrowserTab) -> Bool {
-  is_told = tab.is_visible(notice) and tab.count(css(".toast")) == 1
+  is_told = tab.is_visible(notice) and toast_count(tab) == 1
   tab.reload()
-  is_told and tab.count(css(".toast")) == 0
+  is_told and toast_count(tab) == 0
 }
 
 test "a spoiled record of hints is reported once, shows no hint, and costs the star" {
@@ -60,18 +57,16 @@ test "a solved challenge whose star was spoiled has none, until a move earns it 
 }
 
 test "a challenge that doesn't exist and a spoiled draft are each reported once" {
-  attempts: List<(Text, Text)> = [
-    ("1", attempt("unused", "unaided")), ("25", attempt("counts", "helped")),
-  ]
-  tab = open_blank_tab()
-  tab.store(:local, progress_key, save_of(attempts, last_played: "25"))
-  tab.store(:local, draft_key, `"AUAB"`)
-  tab.visit("/")
-  expect tab.address() == "/?challenge=2" and tab.count(css(".toast")) == 2
+  save = save_of(
+    [("1", attempt("unused", "unaided")), ("25", attempt("counts", "helped"))],
+    last_played: "25",
+  )
+  tab = open_page("/", save, draft: `"AUAB"`)
+  expect tab.address() == "/?challenge=2" and toast_count(tab) == 2
   expect tab.is_visible(notice)
   expect tab.is_visible("Your draft couldn't be read, so it starts afresh.")
   tab.reload()
-  expect tab.count(css(".toast")) == 0
+  expect toast_count(tab) == 0
   tab.click("Challenge 2")
   expect tab.is_visible("1 of 24 solved. A star means without a hint.")
   expect tab.is_visible("1, solved without a hint")
@@ -80,26 +75,20 @@ test "a challenge that doesn't exist and a spoiled draft are each reported once"
 test "damage that a page finds while it's open is reported too, and the spoiled text is kept" {
   tab = open_tab("/?challenge=2")
   damaged = two_solved.replace("helped", "helpez")
-  tab.store(:local, "only-these-pips", damaged)
-  expect is_told_once(tab) and tab.stored(:local, "only-these-pips.replaced") == damaged
+  tab.store(:local, progress_key, damaged)
+  expect is_told_once(tab) and tab.stored(:local, "{progress_key}.replaced") == damaged
 }
 
 test "an older save's spoiled hints don't show, and its star stays" {
-  tab = open_blank_tab()
-  tab.store(:local, progress_key, save_of([("1", attempt("picturz", "unaided"))], last_played: "1"))
-  tab.visit("/?challenge=1")
+  save = save_of([("1", attempt("picturz", "unaided"))], last_played: "1")
+  tab = open_page("/?challenge=1", save)
   expect is_told_once(tab) and tab.count(css(".aim")) == 0
   tab.click("Challenge 1")
   expect tab.is_visible("1, solved without a hint")
 }
 
 test "a save that's whole, or has lost only cards, gets no notice" {
-  tab = open_blank_tab()
-  tab.store(
-    :local,
-    "only-these-pips",
-    each(two_solved, two_solved.replace("[]", "7"), `{"attempts":{}}`),
-  )
-  tab.visit("/?challenge=1")
-  expect tab.count(css(".toast")) == 0
+  save = each(two_solved, two_solved.replace("[]", "7"), save_of([]))
+  tab = open_page("/?challenge=1", save)
+  expect toast_count(tab) == 0
 }

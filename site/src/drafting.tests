@@ -1,9 +1,12 @@
 // Making a challenge.
-import test_tabs { BrowserTab, css, open_blank_tab, open_tab, role }
-import ./hands { hand_of, lies_at, mat, open_draft, request, table_of }
+import test_tabs { css, open_tab, role }
 import ./rules/campaign
 import ./rules/geometry { Pose }
-import ./rules/samples { draft_a }
+import ./testing/hands {
+  hand_of, lies_at, mat, move_a_card, open_draft, open_page, request, table_of, toast_count,
+}
+import ./testing/samples { draft_a }
+import ./testing/saves { progress_key }
 
 with test_tabs
 
@@ -27,9 +30,9 @@ test "the draft outlasts a reload and other challenges, and leaves the progress 
   tab = open_tab("/?draft")
   for key in ["3", "shift+down", "shift+e", "t"] { tab.press(key) }
   left = table_of(tab)
-  expect lies_at(tab, "3♦", Pose.at(0, -4, 15)) and tab.stored(:local, "only-these-pips") is none
+  expect lies_at(tab, "3♦", Pose.at(0, -4, 15)) and tab.stored(:local, progress_key) is none
   tab.visit("/?challenge=3")
-  for key in ["3", "shift+up"] { tab.press(key) }
+  move_a_card(tab, way: "up")
   tab.reload()
   tab.click("Challenge 3")
   tab.click("Make your own")
@@ -42,9 +45,9 @@ test "the draft outlasts a reload and other challenges, and leaves the progress 
 
 test "two tabs share the one draft, and a third's challenge is left alone" {
   (one, two, three) = (open_tab("/?draft"), open_tab("/?draft"), open_tab("/?challenge=1"))
-  for key in ["3", "shift+down"] { one.press(key) }
-  for key in ["3", "shift+left"] { two.press(key) }
-  for key in ["3", "shift+up"] { three.press(key) }
+  move_a_card(one)
+  move_a_card(two, way: "left")
+  move_a_card(three, way: "up")
   expect [one, two].all(tab => lies_at(tab, "3♦", Pose.at(-10, -4)))
   one.click("Undo")
   expect [one, two].all(tab => lies_at(tab, "3♦", Pose.at(0, -4)))
@@ -53,10 +56,8 @@ test "two tabs share the one draft, and a third's challenge is left alone" {
 
 test "a draft that can't be read is reported once" {
   notice = "Your draft couldn't be read, so it starts afresh."
-  tab = open_blank_tab()
-  tab.store(:local, "only-these-pips-draft", each(`"AUAB`, `"AUAB"`))
-  tab.visit("/?draft")
-  expect tab.is_visible(notice) and tab.count(css(".toast")) == 1 and tab.count(css(".face")) == 5
+  tab = open_page("/?draft", draft: each(`"AUAB`, `"AUAB"`))
+  expect tab.is_visible(notice) and toast_count(tab) == 1 and tab.count(css(".face")) == 5
   tab.reload()
   expect not tab.is_visible(notice)
 }

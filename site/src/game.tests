@@ -1,9 +1,11 @@
 import random
 import test_tabs { BrowserTab, css, open_blank_tab, open_tab, role, wait }
-import ./hands { copy_answer, hold, is_solved, lies_at, open_with_save, table_of }
 import ./rules/dealer
 import ./rules/geometry { Point, Pose }
-import ./saves { attempt, save_of }
+import ./testing/hands {
+  copy_answer, hold, is_solved, lies_at, move_a_card, open_page, showing, table_of, toast_count,
+}
+import ./testing/saves { attempt, progress_key, save_of }
 import ./wording
 
 with test_tabs
@@ -64,7 +66,7 @@ test "a deal's cards and hints are still there after another deal has been playe
   tab.click("Hint")
   left = table_of(tab)
   tab.visit("/?challenge=gentle-2")
-  for key in ["3", "shift+down"] { tab.press(key) }
+  move_a_card(tab)
   tab.back()
   expect table_of(tab) == left and tab.count(css(".aim")) == 5
 }
@@ -77,7 +79,7 @@ test "an address that names no challenge says so, and opens another" {
 
 test "an address that names both the draft and a challenge goes by the challenge" {
   tab = open_tab("/?draft&challenge=3")
-  expect tab.is_visible("Challenge 3") and tab.count(css(".toast")) == 0
+  expect tab.is_visible("Challenge 3") and toast_count(tab) == 0
   tab.visit("/?draft&challenge=99")
   expect tab.is_visible("There's no such challenge, so here's another.")
   expect tab.is_visible("Challenge 1")
@@ -85,8 +87,8 @@ test "an address that names both the draft and a challenge goes by the challenge
 
 test "once all 24 are solved, the bare address opens the last" {
   ticks = List.filled_by(24, at => ("{at + 1}", attempt("counts", "helped")))
-  tab = open_with_save(save_of(ticks, last_played: "5"), "/")
-  expect tab.address() == "/?challenge=24" and tab.count(css(".toast")) == 0
+  tab = open_page("/", save: save_of(ticks, last_played: "5"))
+  expect tab.address() == "/?challenge=24" and toast_count(tab) == 0
   tab.click("Challenge 24")
   expect tab.is_visible("24 of 24 solved. A star means without a hint.")
 }
@@ -97,7 +99,7 @@ test "a reload keeps the cards and the hints, and the bare address goes back to 
   tab.click("Hint")
   tab.visit("/")
   expect tab.address() == "/?challenge=7" and lies_at(tab, "9♣", Pose.at(0, -4, 15))
-  expect tab.texts(css(".showing"))[2] == "9 of 9" and tab.count(css(".aim")) == 5
+  expect showing(tab)[2] == "9 of 9" and tab.count(css(".aim")) == 5
 }
 
 test "the list shows what's solved, with a star if no hint was taken" {
@@ -118,19 +120,13 @@ test "the list shows what's solved, with a star if no hint was taken" {
 
 // This is how the first version of the page wrote them.
 test "stars, hints and cards that were saved before are still read" {
-  tab = open_blank_tab()
   cards = ["[1,2,3,4]", "[2,3,4]", "[3,4]", "[4]", "[]"].map(under => {
     `{"x":12.5,"y":-3,"degrees":40,"under":` + under + "}"
   })
 
-  first = `"1":{"cards":[],"hints":"picture","medal":"unaided"}`
-  second = `"2":{"cards":[` + cards.join(",") + `],"hints":"counts","medal":"helped"}`
-  tab.store(
-    :local,
-    "only-these-pips",
-    `{"attempts":{` + "{first},{second}" + `},"last_played":"2"}`,
-  )
-  tab.visit("/?challenge=2")
+  first = attempt("picture", "unaided")
+  second = attempt("counts", "helped", cards: "[{cards.join(",")}]")
+  tab = open_page("/?challenge=2", save: save_of([("1", first), ("2", second)], last_played: "2"))
   expect lies_at(tab, "5♦", Pose.at(12.5, -3, 40)) and tab.count(css(".aim")) == 5
   tab.click("Challenge 2")
   expect ["1, solved without a hint", "2, solved", "3, not solved"].all(it => tab.is_visible(it))
@@ -142,23 +138,22 @@ test "a save that can't be read at all is reported once, and its text is kept" {
   (damaged, is_open) = (each(`{"attempts":{"1":{"car`, "[]", ""), each(false, true))
   tab = if is_open { open_tab("/") } else { open_blank_tab() }
   expect not tab.is_visible(lost_save)
-  tab.store(:local, "only-these-pips", damaged)
+  tab.store(:local, progress_key, damaged)
   if not is_open { tab.visit("/") }
   wait(1m)
-  expect tab.count(css(".toast")) == 1 and tab.is_visible(lost_save)
+  expect toast_count(tab) == 1 and tab.is_visible(lost_save)
   tab.reload()
   expect not tab.is_visible(lost_save)
-  expect tab.stored(:local, "only-these-pips.unread") == damaged
+  expect tab.stored(:local, "{progress_key}.unread") == damaged
 }
 
 test "one damaged card in the save costs no star" {
-  tab = open_blank_tab()
-  first = `"1":{"cards":[],"hints":"unused","medal":"unaided"}`
-  second = `"2":{"cards":[{"x":null}],"hints":"counts","medal":"helped"}`
-  tab.store(:local, "only-these-pips", `{"attempts":{` + "{first},{second}" + `}}`)
-  tab.visit("/?challenge=7")
-  for key in ["3", "shift+down"] { tab.press(key) }
-  expect (tab.stored(:local, "only-these-pips.replaced") else "").contains(second)
+  first = attempt("unused", "unaided")
+  second = attempt("counts", "helped", cards: `[{"x":null}]`)
+  save = save_of([("1", first), ("2", second)])
+  tab = open_page("/?challenge=7", save)
+  move_a_card(tab)
+  expect tab.stored(:local, "{progress_key}.replaced") == save
   expect not tab.is_visible(lost_save)
   tab.reload()
   tab.click("Challenge 7")
@@ -179,7 +174,7 @@ test "two tabs keep each other's work" {
 
 test "a hint in a tab that was left open doesn't undo the moves made in another" {
   (one, two) = (open_tab("/?challenge=1"), open_tab("/?challenge=1"))
-  for key in ["3", "shift+down"] { one.press(key) }
+  move_a_card(one)
   one.close()
   two.click("Hint")
   two.reload()
@@ -188,7 +183,7 @@ test "a hint in a tab that was left open doesn't undo the moves made in another"
 
 test "Undo brings back what another tab's moves replaced, and Redo returns to those" {
   (one, two) = (open_tab("/?challenge=1"), open_tab("/?challenge=1"))
-  for key in ["3", "shift+down"] { one.press(key) }
+  move_a_card(one)
   for key in ["3", "shift+left", "t", "shift+e"] { two.press(key) }
   one.click("Undo")
   expect [one, two].all(tab => lies_at(tab, "3♦", Pose.at(0, -4)))
@@ -201,7 +196,7 @@ test "a move in another challenge leaves this tab's drag and its Redo alone" {
   for key in ["3", "shift+q", "t", "ctrl+z"] { one.press(key) }
   hold(one, Point { x: 50 }, Point { x: 30 })
   held = table_of(one)
-  for key in ["3", "shift+down"] { two.press(key) }
+  move_a_card(two)
   expect table_of(one) == held and one.is_enabled("Redo")
 }
 
@@ -251,7 +246,7 @@ test "a star outlasts a later hint, and a move in a tab that was opened before i
   set_time_limit(2m)
   (one, two) = (open_tab("/?challenge=1"), open_tab("/?challenge=1"))
   copy_answer(two, campaign.numbered(1))
-  for key in ["3", "shift+down"] { one.press(key) }
+  move_a_card(one)
   one.click("Hint")
   one.click("Undo")
   expect one.is_visible("This challenge has its star.")
@@ -277,7 +272,6 @@ test "a hint that couldn't be saved still costs the star" {
 test "the game goes on if nothing can be saved" {
   tab = open_tab("/")
   tab.set_storage_full(true)
-  tab.press("3")
-  tab.press("shift+down")
+  move_a_card(tab)
   expect lies_at(tab, "3♦", Pose.at(0, -4))
 }

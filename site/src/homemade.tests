@@ -1,14 +1,11 @@
 // Playing a challenge that has come as a link.
 import test_tabs { css, open_tab, role }
-import ./hands { copy_answer, hand_of, is_solved, request, table_of }
 import ./rules/challenge { Challenge }
-import ./rules/code
-import ./rules/layout { Layout }
-import ./rules/samples { draft_a, upright }
+import ./testing/hands { copy_answer, hand_of, is_solved, link_to, move_a_card, request, table_of }
+import ./testing/samples { draft_a, upright }
+import ./testing/saves { progress_key }
 
 with test_tabs
-
-fn link_to(answer: Layout) -> Text { "/?challenge=own-{code.write(answer)}" }
 
 const no_such = "There's no such challenge, so here's another."
 
@@ -46,7 +43,7 @@ test "a link that's cut short, changed or unfair opens another challenge, and sa
   link = link_to(draft_a())
   tab = open_tab("/?challenge=7")
   tab.click("Hint")
-  saved = tab.stored(:local, "only-these-pips")
+  saved = tab.stored(:local, progress_key)
   tab.visit(
     each(
       link[..link.size - 1],
@@ -63,14 +60,14 @@ test "a link that's cut short, changed or unfair opens another challenge, and sa
   )
 
   expect tab.is_visible(no_such) and tab.address() == "/?challenge=7"
-  expect tab.stored(:local, "only-these-pips") == saved
+  expect tab.stored(:local, progress_key) == saved
 }
 
 test "a homemade challenge is one of the 50 that are remembered" {
   set_time_limit(2m)
   tab = open_tab(link_to(draft_a()))
   fan = table_of(tab)
-  for key in ["3", "shift+down"] { tab.press(key) }
+  move_a_card(tab)
   tab.click("Hint")
   left = table_of(tab)
   for seed in 1..=50 {
@@ -80,7 +77,7 @@ test "a homemade challenge is one of the 50 that are remembered" {
     }
 
     tab.visit("/?challenge=gentle-{seed}")
-    for key in ["3", "shift+down"] { tab.press(key) }
+    move_a_card(tab)
   }
 
   tab.visit(link_to(draft_a()))

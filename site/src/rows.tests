@@ -1,22 +1,16 @@
 // A tuck can leave cards in a row whose ends don't touch. That's a plain stack, and no weave.
-import test_tabs { BrowserTab, css, open_blank_tab, open_tab }
-import ./hands { drag, in_sight, is_solved, lay_on_top, open_draft, request }
-import ./rules/geometry { Point, Pose }
-import ./rules/layout { Layout }
-import ./rules/samples { card_named, tight_weave }
+import test_tabs { BrowserTab, css, open_tab }
+import ./rules/geometry { Point }
+import ./testing/hands {
+  drag, in_sight, is_solved, lay_in_a_row, open_draft, open_page, request, showing, tuck_notice,
+}
+import ./testing/samples { tight_weave }
 
 with test_tabs
 
-// Each card is laid upright, so many millimeters right of the mat's middle.
-fn lay_in_a_row(tab: BrowserTab, cards: [(Str, F64)]) {
-  for (name, x) in cards { lay_on_top(tab, card_named(name), Pose.at(x, 0)) }
-}
-
-fn notice(tab: BrowserTab) -> Text { tab.texts(css(".slip")).join("") }
-
 // What shows of challenge 13's 4♥, 4♣ and 7♠.
-fn showing(tab: BrowserTab) -> Text {
-  all = tab.texts(css(".showing"))
+fn row_shows(tab: BrowserTab) -> Text {
+  all = showing(tab)
   "{all[0]}, {all[3]}, {all[5]}"
 }
 
@@ -32,9 +26,9 @@ test "the top card of a row slides over the far end" {
   set_time_limit(2m)
   tab = open_row_in_13()
   if each(false, true) { tab.reload() }
-  expect showing(tab) == "4 of 4, 2 of 4, 4 of 7"
+  expect row_shows(tab) == "4 of 4, 2 of 4, 4 of 7"
   drag(tab, Point { x: -40 }, Point { x: -20 })
-  expect showing(tab) == "4 of 4, 0 of 4, 4 of 7" and notice(tab) == ""
+  expect row_shows(tab) == "4 of 4, 0 of 4, 4 of 7" and tuck_notice(tab) == ""
 }
 
 test "the top card of a saved row is over every other, and the keys slide it in one move" {
@@ -44,9 +38,9 @@ test "the top card of a saved row is over every other, and the keys slide it in 
   tab.click("4 of hearts")
   expect tab.texts(css(".tucks button")) == ["under 6", "under 8", "under 4", "under 7", "under 7"]
   for _ in 0..2 { tab.press("shift+right") }
-  expect showing(tab) == "4 of 4, 0 of 4, 4 of 7" and notice(tab) == ""
+  expect row_shows(tab) == "4 of 4, 0 of 4, 4 of 7" and tuck_notice(tab) == ""
   tab.click("Undo")
-  expect showing(tab) == "4 of 4, 2 of 4, 4 of 7" and tab.is_disabled("Undo")
+  expect row_shows(tab) == "4 of 4, 2 of 4, 4 of 7" and tab.is_disabled("Undo")
 }
 
 test "the ends of a row keep their places in the stack once its middle has gone" {
@@ -56,7 +50,7 @@ test "the ends of a row keep their places in the stack once its middle has gone"
   tab.click("4 of hearts")
   expect tab.is_disabled("Slip under 7 of spades")
   drag(tab, Point { x: -40 }, Point { x: 10 })
-  expect showing(tab).starts_with("4 of 4") and notice(tab) == ""
+  expect row_shows(tab).starts_with("4 of 4") and tuck_notice(tab) == ""
 }
 
 fn make_row(tab: BrowserTab) {
@@ -71,9 +65,7 @@ const saved_row = `"AUAR4AHWHQAAAAAAD4A7MPAAAAAAADIDAAAAAAAAAACAP5R4AAAAAAAWBMH2
 test "a draft with a row is fair, and can be sent" {
   set_time_limit(2m)
   is_saved = each(false, true)
-  tab = open_blank_tab()
-  if is_saved { tab.store(:local, "only-these-pips-draft", saved_row) }
-  tab.visit("/?draft")
+  tab = if is_saved { open_page("/?draft", draft: saved_row) } else { open_tab("/?draft") }
   if not is_saved {
     tab.click("Allow tucks")
     make_row(tab)
@@ -94,7 +86,7 @@ test "a challenge that's solved by a row stays solved after a small slide" {
   make_row(tab)
   expect is_solved(tab)
   drag(tab, Point { x: -25 }, Point { x: -22.7 })
-  expect is_solved(tab) and in_sight(tab) == "5 2 3 0" and notice(tab) == ""
+  expect is_solved(tab) and in_sight(tab) == "5 2 3 0" and tuck_notice(tab) == ""
 }
 
 test "a real weave's hole still needs room" {

@@ -1,11 +1,11 @@
-import ../rules/samples { answer_of, goal_of, unmet }
-import ../saves { two_solved }
+import ../testing/samples { answer_of, goal_of, unmet }
+import ../testing/saves { attempt, save_of, two_solved }
 import ./medal { better }
 
 test "a save from before hints could be put away shows all that were taken" {
   hints = each(Hints.unused, Hints.counts, Hints.picture)
   cards = each("[]", `"damaged"`)
-  save = `{"attempts":{"1":{"cards":` + cards + `,"hints":"` + hints.name + `","medal":"helped"}}}`
+  save = save_of([("1", attempt(hints.name, "helped", cards))])
   expect read_save(save)?.hinting(:numbered(1)).showing == hints
 }
 
@@ -63,7 +63,7 @@ test "whatever becomes of one part of a save, the rest is still read" (
 }
 
 test "damage to what's showing doesn't bring back the hints that were put away" {
-  save = `{"attempts":{"1":{"cards":[],"hints":"picture","medal":"helped","showing":"unu"}}}`
+  save = save_of([("1", attempt("picture", "helped", showing: "unu"))])
   expect read_save(save)?.hinting(:numbered(1)) == Hinting(:picture, showing: :unused)
 }
 

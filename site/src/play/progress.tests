@@ -1,7 +1,7 @@
 import random
 import ../rules/code
 import ../rules/geometry { Pose }
-import ../rules/samples { answer_of, draft_a, goal_of, unmet }
+import ../testing/samples { answer_of, draft_a, goal_of, unmet }
 import ./mending { read_save }
 
 test "a layout reads back as it was left, tucks and all" {
@@ -65,7 +65,7 @@ test "fresh deals are resumed, but aren't counted among the solved" {
 // The model lists every puzzle that has been played, with the latest last.
 test "every numbered challenge is remembered, and the 50 deals that were played last" (seed: u32) {
   var rng = random.new(seed), progress = Progress(), played = List<Puzzle>()
-  layout = Layout([], [], false)
+  layout = Layout([], [], allows_tucks: false)
   for _ in 0..150 {
     puzzle: Puzzle = if rng.chance(0.2) {
       :numbered(rng.between(1, 24))

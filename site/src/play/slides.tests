@@ -2,13 +2,9 @@
 import random { Rng }
 import ../rules/geometry { Point, direction }
 import ../rules/layout { Layout }
-import ../rules/samples { rests_on, scatter, tangle }
 import ../rules/stacking { Stacking }
+import ../testing/samples { rests_on, scatter_or_tangle }
 import ./play { Play }
-
-fn sample(seed: Int) -> Layout {
-  if seed % 2 == 0 { scatter(seed) } else { tangle(seed) }
-}
 
 // The cards that this one overlapped and still does, but is now on the other side of.
 fn passed(before: Layout, after: Layout, card: Int) -> List<Int> {
@@ -46,7 +42,7 @@ fn slide_or_spin(edit play: Play, card: Int, edit rng: Rng) {
 
 test "a card passes one that it overlaps just when it closes a weave's hole, and says so" {
   seed = each(0..200)
-  var rng = random.new(seed), play = Play.drafting(sample(seed))
+  var rng = random.new(seed), play = Play.drafting(scatter_or_tangle(seed))
   for turn in 0..10 {
     (before, card) = (copy play.layout, turn % play.layout.size())
     slide_or_spin(edit play, card, edit rng)
@@ -58,9 +54,9 @@ test "a card passes one that it overlaps just when it closes a weave's hole, and
   }
 }
 
-test "so it is at every moment of a drag, wherever that wanders" {
+test "wherever a drag wanders, its card passes one that it overlaps only to close a hole" {
   seed = each(0..200)
-  var rng = random.new(seed), play = Play.drafting(sample(seed))
+  var rng = random.new(seed), play = Play.drafting(scatter_or_tangle(seed))
   card = rng.below(play.layout.size())
   var at = play.layout.poses[card].center, heading = rng.float() * 360.0
   play.select(card)
@@ -84,7 +80,7 @@ test "so it is at every moment of a drag, wherever that wanders" {
 
 test "however its cards are slid, a plain stack keeps its order" {
   seed = each(0..200)
-  start = sample(seed)
+  start = scatter_or_tangle(seed)
   if start.positions().any(card => rests_on(start, card, card)) { return }
   var rng = random.new(seed), play = Play.drafting(start)
   for _ in 0..20 { slide_or_spin(edit play, rng.below(start.size()), edit rng) }
@@ -104,7 +100,7 @@ test "however its cards are slid, a plain stack keeps its order" {
 }
 
 test "a plain stack keeps its order when a card is taken from the draft" {
-  start = sample(each(0..100))
+  start = scatter_or_tangle(each(0..100))
   if start.size() == 5 or start.positions().any(card => rests_on(start, card, card)) { return }
   var play = Play.drafting(start)
   play.select(5)

@@ -42,7 +42,8 @@ pub fn is_hand(cards: [Card]) -> Bool {
     == (5 <= cards.size <= 6
       and every later in 0..cards.size, earlier in 0..later { cards[earlier] != cards[later] })
 
-  fewest_cards <= cards.size <= most_cards and cards.all(card => cards.count(other => other == card) == 1)
+  fewest_cards <= cards.size <= most_cards
+    and cards.all(card => cards.count(other => other == card) == 1)
 }
 
 // The cards start in a fan, as if they'd been held in a hand. They're sorted, so that their order

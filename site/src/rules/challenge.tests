@@ -1,11 +1,11 @@
-import ./geometry { direction }
 import ./cards { Suit }
+import ./geometry { direction }
 
 // The 2 of spades lies on the 6 of hearts, and three more cards are right under the two.
 fn two_on_six(two: Pose) -> Layout {
   cards = [(3, Suit.clubs), (4, Suit.diamonds), (5, Suit.clubs), (6, Suit.hearts), (2, Suit.spades)]
   poses: List<Pose> = [two, two, two, Pose {}, two]
-  Layout(cards.map(((rank, suit)) => Card { rank, suit }), poses, false)
+  Layout(cards.map(((rank, suit)) => Card { rank, suit }), poses, allows_tucks: false)
 }
 
 test "a challenge asks for what its answer shows, and deals the same cards in order" {
@@ -32,7 +32,9 @@ test "a layout that only just fits the mat makes no challenge" {
 
 test "a partly covered pip, or too few cards, makes no challenge" {
   expect Challenge.from_answer(two_on_six(Pose.at(16, 0))) is none
-  expect Challenge.from_answer(Layout([Card { rank: 1, suit: :clubs }], [Pose {}], false)) is none
+  expect Challenge.from_answer(
+    Layout([Card { rank: 1, suit: :clubs }], [Pose {}], allows_tucks: false)
+  ) is none
 }
 
 // The cards' long edges face the middle, so they leave a hole as long as they're over 31.5 mm out.
@@ -40,7 +42,7 @@ test "a loop needs a hole with room to spare" {
   (distance, is_roomy) = each((33.0, false), (35.0, true))
   poses =
     [0.0, 120.0, 240.0].map(degrees => Pose { center: direction(degrees) * distance, degrees })
-  var layout = Layout(List.filled(3, Card { rank: 1, suit: :clubs }), poses, true)
+  var layout = Layout(List.filled(3, Card { rank: 1, suit: :clubs }), poses, allows_tucks: true)
   layout.tuck(2, :down, 0)
   expect layout.stacking.is_loop(2, 1, 0)
   expect has_slack(layout) == is_roomy

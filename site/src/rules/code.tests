@@ -1,5 +1,5 @@
+import ../testing/samples { draft_a, tangle }
 import ./campaign
-import ./samples { draft_a, tangle }
 
 const alphabet = "ABCDEFGHIJKLMNOPQRSTUVWXYZabcdefghijklmnopqrstuvwxyz0123456789"
 

@@ -1,8 +1,8 @@
+import ../testing/samples { card_named, draft_a, tangle }
 import ./cards
 import ./geometry { direction }
 import ./judge { Counts, survey }
 import ./mat { room_toward }
-import ./samples { card_named, draft_a, tangle }
 
 test "a swapped card takes the old one's place" {
   next = swapped(draft_a(), 3, card_named("4♥")) else panic("refused")
@@ -46,5 +46,5 @@ test "a saved draft is refused if no maker could have left it" {
   expect from_code(code.write(first_draft())) == first_draft()
   expect from_code(code.write(draft_a(six: -96.0))) == draft_a(six: -96.0)
   expect from_code(code.write(draft_a(six: -120.0))) is none
-  expect from_code(code.write(Layout([], [], false))) is none
+  expect from_code(code.write(Layout([], [], allows_tucks: false))) is none
 }

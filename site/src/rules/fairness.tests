@@ -1,7 +1,7 @@
 import random
+import ../testing/samples { draft_a, rests_on, scatter_or_tangle, tight_weave, upright }
 import ./campaign
 import ./geometry { direction }
-import ./samples { draft_a, rests_on, scatter, tangle, tight_weave, upright }
 
 // Off the mat, near the rim, partly covered and near an edge.
 fn tally(layout: Layout) -> (Int, Int, Int, Int) {
@@ -64,8 +64,7 @@ test "an answer that's knocked about is called fair just when it makes a challen
 }
 
 test "only cards that are woven together are said to be round a hole" {
-  seed = each(0..150)
-  layout = if each(true, false) { scatter(seed) } else { tangle(seed) }
+  layout = scatter_or_tangle(each(0..300))
   for card, flaws in review(layout).flaws {
     expect not flaws.is_round_tight_hole or rests_on(layout, card, card)
   }

@@ -2,7 +2,11 @@ import ./geometry { Pose }
 
 // The 6 of hearts is under the 2 of spades. The six's rows are 30 mm apart, and its columns 32 mm.
 fn six_under_two(six: Pose, two: Pose) -> Layout {
-  Layout([Card { rank: 6, suit: :hearts }, Card { rank: 2, suit: :spades }], [six, two], false)
+  Layout(
+    [Card { rank: 6, suit: :hearts }, Card { rank: 2, suit: :spades }],
+    [six, two],
+    allows_tucks: false,
+  )
 }
 
 test "an edge between the columns hides one of them" {

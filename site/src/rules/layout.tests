@@ -8,7 +8,11 @@ fn pile(allows_tucks: Bool) -> Layout { Layout(hand(4), List.filled(4, Pose {}),
 
 // Three cards round a small hole, each of which overlaps the other two.
 fn ring() -> Layout {
-  Layout(hand(3), [Pose.at(0, -40, 90), Pose.at(-35, 20, -30), Pose.at(35, 20, 30)], true)
+  Layout(
+    hand(3),
+    [Pose.at(0, -40, 90), Pose.at(-35, 20, -30), Pose.at(35, 20, 30)],
+    allows_tucks: true,
+  )
 }
 
 fn bottom_to_top(layout: Layout) -> List<Int> {
@@ -68,7 +72,7 @@ test "after any moves, every spot has one card that's over all the others there"
     Pose { center: direction(F64(at) * 72.0) * 42.0, degrees: F64(at) * 72.0 }
   })
 
-  var layout = Layout(hand(5), poses, true)
+  var layout = Layout(hand(5), poses, allows_tucks: true)
   for move in moves {
     match move {
       :place(card, x, y, turn) => layout.place(card, Pose.at(F64(x), F64(y), F64(turn)))

@@ -1,7 +1,7 @@
 import random
+import ../testing/samples { tangle }
 import ./campaign
 import ./geometry { Point, Pose }
-import ./samples { tangle }
 
 // The card that shows at each spot of a grid, and the cards that lie beneath it there.
 fn spots(layout: Layout, per_millimeter: F64) -> List<(Point, Int, List<Int>)> {

@@ -1,11 +1,11 @@
 import random
+import ../testing/samples { tangle }
 import ./campaign
 import ./challenge { Challenge }
 import ./dealer { Style }
 import ./geometry { Pose, direction }
 import ./judge { solves }
 import ./plain_stack { as_plain_stack }
-import ./samples { tangle }
 
 test "a dealer's answer takes one firm slip if it's woven, and otherwise none" {
   (style, seed) = (each(Style.all), each(0..3))
@@ -23,7 +23,7 @@ test "a numbered answer is already in order, and only its top card is tucked" {
 }
 
 fn follow_steps(answer: Layout, poses: [Pose]) -> Layout {
-  var table = Layout(answer.cards, poses, true)
+  var table = Layout(answer.cards, poses, allows_tucks: true)
   Steps { order, slips } = steps_for(answer)
   for card in order { table.restack(card, :up) }
   for slip in slips {

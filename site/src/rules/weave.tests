@@ -1,13 +1,8 @@
+import ../testing/samples { rests_on, scatter_or_tangle }
 import ./judge
-import ./samples { rests_on, scatter, tangle }
-
-fn sample() -> Layout {
-  seed = each(0..100)
-  if each(true, false) { scatter(seed) } else { tangle(seed) }
-}
 
 test "three cards are woven just when each rests on the next" {
-  layout = sample()
+  layout = scatter_or_tangle(each(0..200))
   for a in layout.positions() {
     for b in 0..a {
       for c in 0..b {
@@ -19,7 +14,7 @@ test "three cards are woven just when each rests on the next" {
 }
 
 test "straightening leaves just the loops that are in weaves, and changes no pip" {
-  layout = sample()
+  layout = scatter_or_tangle(each(0..200))
   straight = straightened(layout)
   expect judge.survey(straight) == judge.survey(layout) and straightened(straight) == straight
   for a in layout.positions() {

@@ -13,7 +13,11 @@ pub view HandTools() {
   live selected = game.play.selected.map(card => @hand[card])
 
   <Toolbar role="group" aria-label="Change the cards">
-    <button aria-haspopup="dialog" disabled={@hand.size == most_cards} on.click={@picking = :adding}>
+    <button
+      aria-haspopup="dialog"
+      disabled={@hand.size == most_cards}
+      on.click={@picking = :adding}
+    >
       <Icon name={icons.plus}/>
       "Add a card"
     </button>

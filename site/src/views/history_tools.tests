@@ -1,6 +1,6 @@
 import test_tabs { BrowserTab, css, open_tab, wait }
-import ../hands { copy_answer, is_solved }
 import ../rules/dealer
+import ../testing/hands { copy_answer, is_solved }
 
 with test_tabs
 

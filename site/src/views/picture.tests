@@ -1,7 +1,6 @@
 // What the player sees has to be what's judged.
 import json
-import test_tabs { BoundingBox, BrowserTab, css, open_blank_tab, open_tab }
-import ../hands { in_sight, is_solved }
+import test_tabs { BoundingBox, BrowserTab, css, open_tab }
 import ../play/hints { Hinting }
 import ../play/progress { Progress }
 import ../rules/campaign { Number }
@@ -10,7 +9,8 @@ import ../rules/footprint { Footprint }
 import ../rules/geometry { Pose }
 import ../rules/pip_shapes { outline }
 import ../rules/stacking { Stacking }
-import ./tracing { Outline, numbers, read, trace_path, trace_polygon }
+import ../testing/hands { in_sight, is_solved, open_page, showing }
+import ../testing/tracing { Outline, numbers, read, trace_path, trace_polygon }
 
 with test_tabs
 
@@ -154,8 +154,7 @@ fn expect_figures_to_match_picture(tab: BrowserTab, hand: [Card]) {
     }
   }
 
-  expect tab.texts(css(".showing"))
-    == List.filled_by(hand.size, at => "{whole[at]} of {hand[at].rank}")
+  expect showing(tab) == List.filled_by(hand.size, at => "{whole[at]} of {hand[at].rank}")
   expect in_sight(tab)
     == Suit.all
       .map(suit => {
@@ -189,10 +188,7 @@ fn open_at_answer(number: Number) -> BrowserTab {
   layout = challenge.start.rearranged(poses, stacking) else panic("the answer can't be laid out")
   var progress = Progress()
   progress.record(:numbered(number), layout, challenge.goal, Hinting(:unused))
-  tab = open_blank_tab()
-  tab.store(:local, "only-these-pips", json.encode(progress))
-  tab.visit("/?challenge={number}")
-  tab
+  open_page("/?challenge={number}", save: json.encode(progress))
 }
 
 test "the page's counts and rings are those of its picture, in an answer and once that's spoiled" {

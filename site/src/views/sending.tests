@@ -1,8 +1,10 @@
 import test_tabs { BrowserTab, css, open_tab, role }
-import ../hands { copy_answer, drag, hand_of, hold, is_solved, open_draft, request, table_of }
 import ../rules/campaign
 import ../rules/geometry { Point }
-import ../rules/samples { draft_a }
+import ../testing/hands {
+  copy_answer, drag, hand_of, hold, is_solved, move_a_card, open_draft, request, table_of,
+}
+import ../testing/samples { draft_a }
 
 with test_tabs
 
@@ -47,7 +49,7 @@ test "Try it opens the link's challenge, and Back returns to the draft as it was
   (link, left) = (copy_address(tab), table_of(tab))
   tab.click("Try it")
   expect tab.address() == link and tab.is_visible("Homemade challenge") and not is_solved(tab)
-  for key in ["3", "shift+down"] { tab.press(key) }
+  move_a_card(tab)
   tab.back()
   expect table_of(tab) == left
 }

@@ -1,7 +1,7 @@
 import test_tabs { BrowserTab, css }
-import ../hands { drag, hold, open_draft, request }
 import ../rules/geometry { Point }
-import ../rules/samples { draft_a, tight_weave, upright }
+import ../testing/hands { drag, hold, open_draft, request }
+import ../testing/samples { draft_a, tight_weave, upright }
 
 with test_tabs
 

@@ -1,7 +1,7 @@
-import test_tabs { css, open_blank_tab, open_tab }
-import ../hands { drag, hold, in_sight, lies_at, mat, pose_of, status }
+import test_tabs { css, open_tab }
 import ../rules/geometry { Pose }
 import ../rules/pip_shapes { outline }
+import ../testing/hands { drag, hold, in_sight, lies_at, mat, open_page, pose_of, status }
 
 with test_tabs
 
@@ -62,9 +62,7 @@ test "a knob and the wheel both spin the selected card" {
 }
 
 test "two fingers twist a card, and an interrupted touch puts it back" {
-  tab = open_blank_tab()
-  tab.add_touch_screen()
-  tab.visit("/")
+  tab = open_page("/", has_touch_screen: true)
   tab.finger_down(mat(), 27, 0)
   tab.finger_down(mat(), 47, 0, finger: 2)
   tab.finger_move(mat(), 27, -10)

@@ -1,12 +1,13 @@
-import test_tabs { BoundingBox, BrowserTab, css, open_blank_tab, open_tab, role, wait }
-import ../hands {
-  copy_answer, drag, in_sight, is_solved, lay_on_top, open_draft, pose_of, table_of,
-}
+import test_tabs { BoundingBox, BrowserTab, css, open_tab, role, wait }
 import ../rules/campaign
 import ../rules/cards { Card }
 import ../rules/geometry { Point, Pose }
 import ../rules/layout { Layout }
-import ../rules/samples { card_named }
+import ../testing/hands {
+  copy_answer, drag, in_sight, is_solved, lay_on_top, open_draft, open_page, pose_of, showing,
+  table_of, tuck_notice,
+}
+import ../testing/samples { card_named }
 
 with test_tabs
 
@@ -17,8 +18,6 @@ test "tucks are offered from challenge 13" {
   expect tab.is_visible(role(:group, "Tuck the selected card")) == is_offered
 }
 
-fn showing(tab: BrowserTab) -> Text { tab.texts(css(".showing")).join(", ") }
-
 // Challenge 13's fan is 4♥ 6♥ 8♥ 4♣ 7♦ 7♠, from the bottom up, and they all meet at its foot.
 test "a card can be tucked between two others, and says which it had to pass" {
   tab = open_tab("/?challenge=13")
@@ -26,9 +25,9 @@ test "a card can be tucked between two others, and says which it had to pass" {
   tab.click("Slip under 4 of clubs")
   expect tab.texts(css(".tucks button")) == ["under 4", "under 6", "under 8", "over 4", "over 7"]
   expect tab.is_visible("The 7♠ also had to go under the 7♦.")
-  expect showing(tab).contains("7 of 7, ") and not showing(tab).ends_with("7 of 7")
+  expect showing(tab)[4] == "7 of 7" and showing(tab)[5] != "7 of 7"
   tab.click("Undo")
-  expect showing(tab).ends_with("7 of 7")
+  expect showing(tab)[5] == "7 of 7"
   expect not tab.is_visible("The 7♠ also had to go under the 7♦.")
 }
 
@@ -36,10 +35,10 @@ test "a card that's slipped over another rises past those in its way, and says w
   tab = open_tab("/?challenge=13")
   tab.click("4 of hearts")
   tab.click("Slip over 4 of clubs")
-  expect tab.texts(css(".slip")) == ["The 4♥ also had to go over the 6♥ and the 8♥."]
-  expect showing(tab) == "3 of 4, 0 of 6, 0 of 8, 1 of 4, 1 of 7, 7 of 7"
+  expect tuck_notice(tab) == "The 4♥ also had to go over the 6♥ and the 8♥."
+  expect showing(tab) == ["3 of 4", "0 of 6", "0 of 8", "1 of 4", "1 of 7", "7 of 7"]
   tab.click("Undo")
-  expect not tab.has_text(css(".slip"), "also had to go")
+  expect tuck_notice(tab) == ""
 }
 
 test "a card can't be tucked under one that it doesn't touch" {
@@ -60,7 +59,7 @@ test "a weave is drawn as it's judged, and comes undone if its hole is closed" {
   }
 
   drag(tab, pose_of(tab, "5♦").center, Point {})
-  expect tab.texts(css(".slip"))[0].starts_with("The 5♦ also had to go under the 5♥")
+  expect tuck_notice(tab).starts_with("The 5♦ also had to go under the 5♥")
   expect not is_solved(tab)
 }
 
@@ -71,7 +70,7 @@ test "a card that closes a weave's hole by the arrow keys is still said to have 
   tab.click("5 of diamonds")
   for _ in 0..4 { tab.press("shift+up") }
   expect is_drawn_under(tab, "5♦", "5♥")
-  expect tab.texts(css(".slip")) == ["The 5♦ also had to go under the 5♥ and the 5♠."]
+  expect tuck_notice(tab) == "The 5♦ also had to go under the 5♥ and the 5♠."
 }
 
 // Whether one card is clipped by an outline that lies where the other does.
@@ -105,10 +104,7 @@ test "two presses on one spot undo two moves after a notice, and two more redo t
   )
 
   is_phone = width < 400
-  tab = open_blank_tab()
-  if is_phone { tab.add_touch_screen() }
-  tab.resize(width, height)
-  tab.visit("/?challenge=13")
+  tab = open_page("/?challenge=13", has_touch_screen: is_phone, window: (width, height))
   fan = table_of(tab)
   for button in ["Hint", "7 of spades", "Spin left", "Slip under {other}"] { tab.click(button) }
   expect tab.is_visible("The 7♠ also had to go under {passed}.")
@@ -127,7 +123,7 @@ test "no button moves as a notice comes and goes, whatever its length, and it co
   set_time_limit(2m)
   (width, height) = each((320, 640), (390, 740), (736, 400), (820, 1100), (1280, 800), (1920, 1080))
   cards = ["9♠", "9♥", "10♣", "10♦", "10♥", "10♠"].map(card_named)
-  tab = open_draft(Layout(cards, List.filled(6, Pose {}), true))
+  tab = open_draft(Layout(cards, List.filled(6, Pose {}), allows_tucks: true))
   tab.resize(width, height)
   tab.click("10 of spades")
 
@@ -137,7 +133,7 @@ test "no button moves as a notice comes and goes, whatever its length, and it co
   buttons = tab.bounding_boxes(css(".tools button"))
   for other in cards[..4] {
     tab.click("Slip under {other.name()}")
-    expect tab.has_text(css(".slip"), "also had to go under")
+    expect tuck_notice(tab).contains("also had to go under")
     expect tab.bounding_boxes(css(".tools button")) == buttons
     words = tab.bounding_box(css(".slip span"))
     expect not buttons.any(button => button.overlaps(words))

@@ -1,11 +1,36 @@
 // What a player's hands and eyes do, for the page tests.
 import test_tabs { BrowserTab, css, open_blank_tab, role }
-import ./rules/cards { Card }
-import ./rules/challenge { Challenge }
-import ./rules/code
-import ./rules/geometry { Point, Pose }
-import ./rules/layout { Layout }
-import ./saves { progress_key }
+import ../rules/cards { Card }
+import ../rules/challenge { Challenge }
+import ../rules/code
+import ../rules/geometry { Point, Pose }
+import ../rules/layout { Layout }
+import ./samples { card_named }
+import ./saves { draft_key, progress_key, saved_draft }
+
+// Opens the page in a browser that has this text for its progress, and this for its draft.
+pub fn open_page(
+  address: Str,
+  save: Str? = none,
+  draft: Str? = none,
+  has_touch_screen: Bool = false,
+  window: (Int, Int)? = none,
+) -> BrowserTab {
+  tab = open_blank_tab()
+  if has_touch_screen { tab.add_touch_screen() }
+  if window is some((width, height)) { tab.resize(width, height) }
+  if save is some(text) { tab.store(:local, progress_key, text) }
+  if draft is some(text) { tab.store(:local, draft_key, text) }
+  tab.visit(address)
+  tab
+}
+
+// Opens the draft, with its cards left like this.
+pub fn open_draft(layout: Layout, has_touch_screen: Bool = false) -> BrowserTab {
+  open_page("/?draft", draft: saved_draft(layout), has_touch_screen: has_touch_screen)
+}
+
+pub fn link_to(answer: Layout) -> Text { "/?challenge=own-{code.write(answer)}" }
 
 pub fn mat() -> Text { role(:img, "The mat") }
 
@@ -22,13 +47,21 @@ pub fn lies_at(tab: BrowserTab, card: Str, wanted: Pose) -> Bool {
   (pose.center - wanted.center).length() < 0.5 and turn.abs() < 0.5
 }
 
+// How many of each card's pips show, such as "3 of 6".
+pub fn showing(tab: BrowserTab) -> List<Text> { tab.texts(css(".showing")) }
+
 // Where each card is drawn, and how many of its pips show.
 pub fn table_of(tab: BrowserTab) -> List<Text> {
-  showing = tab.texts(css(".showing"))
-  List.filled_by(showing.size, card => {
+  counts = showing(tab)
+  List.filled_by(counts.size, card => {
     place = tab.attribute(css("#table-outside-{card} path"), "transform") else panic("no outline")
-    "{place} {showing[card]}"
+    "{place} {counts[card]}"
   })
+}
+
+// Selects a card by its number, and slides it 10 mm with the keys.
+pub fn move_a_card(tab: BrowserTab, card: Int = 3, way: Str = "down") {
+  for key in ["{card}", "shift+{way}"] { tab.press(key) }
 }
 
 pub fn hold(tab: BrowserTab, from: Point, to: Point) {
@@ -59,6 +92,11 @@ pub fn hand_of(tab: BrowserTab) -> Text {
 
 pub fn status(tab: BrowserTab) -> Text { tab.texts(css(".verdict")).join("") }
 
+// What the page says that a card also had to pass.
+pub fn tuck_notice(tab: BrowserTab) -> Text { tab.texts(css(".slip")).join("") }
+
+pub fn toast_count(tab: BrowserTab) -> Int { tab.count(css(".toast")) }
+
 // Puts a card at a pose by its knobs, and on top of the others.
 pub fn lay_on_top(tab: BrowserTab, card: Card, wanted: Pose) {
   tab.click(card.name())
@@ -68,6 +106,11 @@ pub fn lay_on_top(tab: BrowserTab, card: Card, wanted: Pose) {
   knob = Point { y: -51 }
   drag(tab, pose_of(tab, name).to_table(knob), knob.turned(wanted.degrees))
   drag(tab, Point {}, wanted.center)
+}
+
+// Each card is laid upright, so many millimeters right of the mat's middle.
+pub fn lay_in_a_row(tab: BrowserTab, cards: [(Str, F64)]) {
+  for (name, x) in cards { lay_on_top(tab, card_named(name), Pose.at(x, 0)) }
 }
 
 // Copies a challenge's answer from the bottom up, and stops if it's solved early.
@@ -84,20 +127,3 @@ pub fn copy_answer(tab: BrowserTab, challenge: Challenge) {
 }
 
 pub fn is_solved(tab: BrowserTab) -> Bool { status(tab) == "Solved!" }
-
-// Opens the page in a browser that has this text for its progress.
-pub fn open_with_save(save: Str, address: Str) -> BrowserTab {
-  tab = open_blank_tab()
-  tab.store(:local, progress_key, save)
-  tab.visit(address)
-  tab
-}
-
-// Opens the draft, with its cards left like this.
-pub fn open_draft(layout: Layout, has_touch_screen: Bool = false) -> BrowserTab {
-  tab = open_blank_tab()
-  if has_touch_screen { tab.add_touch_screen() }
-  tab.store(:local, "only-these-pips-draft", `"` + code.write(layout) + `"`)
-  tab.visit("/?draft")
-  tab
-}

@@ -1,10 +1,10 @@
 // Layouts that several files' tests start from.
 import random
-import ./campaign { Number }
-import ./cards { Card, deck }
-import ./geometry { Pose, direction }
-import ./judge { Counts }
-import ./layout { Layout }
+import ../rules/campaign { Number }
+import ../rules/cards { Card, deck }
+import ../rules/geometry { Pose, direction }
+import ../rules/judge { Counts }
+import ../rules/layout { Layout }
 
 pub fn card_named(name: Str) -> Card {
   deck.first_where(card => card.short_name() == name) else panic("there's no {name}")
@@ -18,7 +18,11 @@ pub const unmet = Counts { hearts: 99 }
 
 // Upright cards from the bottom up, each so many millimeters right of the mat's middle.
 pub fn upright(cards: [(Str, F64)]) -> Layout {
-  Layout(cards.map(((name, _)) => card_named(name)), cards.map(((_, x)) => Pose.at(x, 0)), false)
+  Layout(
+    cards.map(((name, _)) => card_named(name)),
+    cards.map(((_, x)) => Pose.at(x, 0)),
+    allows_tucks: false,
+  )
 }
 
 // As it comes, this is fair, and shows 3 hearts and 1 club.
@@ -33,7 +37,7 @@ pub fn tight_weave(distance: F64) -> Layout {
     Pose { center: direction(degrees) * distance, degrees }
   })
 
-  var layout = Layout(["2♠", "A♠", "A♥", "A♣", "A♦"].map(card_named), poses, true)
+  var layout = Layout(["2♠", "A♠", "A♥", "A♣", "A♦"].map(card_named), poses, allows_tucks: true)
   layout.tuck(4, :down, 2)
   layout
 }
@@ -51,7 +55,7 @@ pub fn tangle(seed: Int) -> Layout {
   }
 
   rng.shuffle(edit poses)
-  var layout = Layout(rng.sample(deck, size), poses, true)
+  var layout = Layout(rng.sample(deck, size), poses, allows_tucks: true)
   for _ in 0..20 {
     (card, other) = (rng.below(size), rng.below(size))
     if layout.are_touching(card, other) { layout.tuck(card, :down, other) }
@@ -71,13 +75,18 @@ pub fn scatter(seed: Int) -> Layout {
     poses.push(Pose { center }.spun(center.degrees() + rng.float() * 60.0 - 30.0))
   }
 
-  var layout = Layout(rng.sample(deck, size), poses, true)
+  var layout = Layout(rng.sample(deck, size), poses, allows_tucks: true)
   for _ in 0..6 {
     (card, other) = (rng.below(size), rng.below(size))
     if layout.are_touching(card, other) { layout.tuck(card, :down, other) }
   }
 
   layout
+}
+
+// Scatters and tangles by turns.
+pub fn scatter_or_tangle(number: Int) -> Layout {
+  if number % 2 == 0 { scatter(number / 2) } else { tangle(number / 2) }
 }
 
 // Whether one card lies on another, or on a card that does, and so on. One that rests on itself is
