@@ -1,4 +1,8 @@
 import test_tabs { css, open_tab, role }
+import ../rules/geometry { Point }
+import ../testing/answers { near_miss, read_steps }
+import ../testing/hands { in_sight, is_solved, lay_on_top, link_to }
+import ../testing/samples { card_named }
 
 with test_tabs
 
@@ -54,4 +58,24 @@ test "on a phone, the answer is between the mat and the tools, and in view with 
   expect 0.0 <= answer.y - (mat.y + mat.height) <= 30.0
   expect answer.y + answer.height <= tab.bounding_box(css(".hand")).y
   expect mat.y >= 0.0 and answer.y + answer.height <= F64(height)
+}
+
+test "Answer's steps solve a homemade weave with one card a little too far up" {
+  set_time_limit(2m)
+  (answer, too_far) = (near_miss(), each(1.0, 0.0, 0.3, 2.0))
+  tab = open_tab(link_to(answer))
+  for button in ["Hint", "Answer"] { tab.click(button) }
+  said = read_steps(tab.texts(css(".coach p"))[0], answer)
+  for card in said.order {
+    face = answer.cards[card]
+    error = Point { y: if face == card_named("10♦") { -too_far } else { 0.0 } }
+    lay_on_top(tab, face, answer.poses[card].shifted(error))
+  }
+
+  for slip in said.slips {
+    tab.click(answer.cards[slip.lower].name())
+    tab.click("Slip under {answer.cards[slip.upper].name()}")
+  }
+
+  expect is_solved(tab) and in_sight(tab) == "5 5 3 6"
 }
