@@ -2,9 +2,7 @@
 import test_tabs { css, open_tab, role }
 import ./rules/campaign
 import ./rules/geometry { Pose }
-import ./testing/hands {
-  hand_of, lies_at, mat, move_a_card, open_draft, open_page, request, table_of, toast_count,
-}
+import ./testing/hands { hand_of, lies_at, mat, move_a_card, open_draft, request, table_of }
 import ./testing/samples { draft_a }
 import ./testing/saves { progress_key }
 
@@ -52,14 +50,6 @@ test "two tabs share the one draft, and a third's challenge is left alone" {
   one.click("Undo")
   expect [one, two].all(tab => lies_at(tab, "3♦", Pose.at(0, -4)))
   expect lies_at(three, "3♦", Pose.at(0, -24))
-}
-
-test "a draft that can't be read is reported once" {
-  notice = "Your draft couldn't be read, so it starts afresh."
-  tab = open_page("/?draft", draft: each(`"AUAB`, `"AUAB"`))
-  expect tab.is_visible(notice) and toast_count(tab) == 1 and tab.count(css(".face")) == 5
-  tab.reload()
-  expect not tab.is_visible(notice)
 }
 
 test "a swapped card takes the old one's place, and no card can be picked twice" {

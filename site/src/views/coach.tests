@@ -23,12 +23,6 @@ test "the first hint gives each card's count, and the second shows an answer" {
   expect tab.attribute(css(".coach [data-card='5♠']"), "transform") == place
 }
 
-test "a double click takes only one hint" {
-  tab = open_tab("/")
-  tab.double_click("Hint")
-  expect tab.count(css(".aim")) == 5 and not tab.is_visible(role(:img, "One answer"))
-}
-
 test "hints don't carry over to another challenge" {
   tab = open_tab("/")
   tab.click("Hint")

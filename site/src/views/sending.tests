@@ -2,7 +2,8 @@ import test_tabs { BrowserTab, css, open_tab, role }
 import ../rules/campaign
 import ../rules/geometry { Point }
 import ../testing/hands {
-  copy_answer, drag, hand_of, hold, is_solved, move_a_card, open_draft, request, table_of,
+  copy_answer, drag, hand_of, hold, in_sight, is_solved, lay_in_a_row, move_a_card, open_draft,
+  open_page, request, table_of, tuck_notice,
 }
 import ../testing/samples { draft_a }
 
@@ -125,4 +126,41 @@ test "a draft can be made and sent by keys alone" {
   tab.press_in("Try it", "enter")
   expect tab.is_visible("Homemade challenge")
   expect request(tab) == "Show exactly 3 diamonds, no spades, no hearts and no clubs."
+}
+
+// The 5♥ lies on the 4♣, which is slipped over the 3♦. The ends don't touch, so it's no weave.
+fn make_row(tab: BrowserTab) {
+  lay_in_a_row(tab, [("A♠", -25.0), ("2♠", -25.0), ("4♣", 0.0), ("5♥", -25.0), ("3♦", 40.0)])
+  tab.click("4 of clubs")
+  tab.click("Slip over 3 of diamonds")
+}
+
+// This is that row as an earlier page saved it, with the 3♦ over the 5♥, which it doesn't touch.
+const saved_row = `"AUAR4AHWHQAAAAAAD4A7MPAAAAAAADIDAAAAAAAAAACAP5R4AAAAAAAWBMH2AAAAAAAOKU5ZU4"`
+
+test "a draft with a row is fair, and can be sent" {
+  set_time_limit(2m)
+  is_saved = each(false, true)
+  tab = if is_saved { open_page("/?draft", draft: saved_row) } else { open_tab("/?draft") }
+  if not is_saved {
+    tab.click("Allow tucks")
+    make_row(tab)
+  }
+
+  asked = "Show exactly 5 hearts, 2 clubs, 3 diamonds and no spades."
+  expect tab.is_visible("It's fair.") and request(tab) == asked
+  tab.click("Copy link")
+  tab.click("Try it")
+  expect tab.is_visible("Homemade challenge") and request(tab) == asked
+  expect (tab.copied() else "").ends_with(tab.address())
+}
+
+test "a challenge that's solved by a row stays solved after a small slide" {
+  set_time_limit(2m)
+  code = "AUAQIAHWHQAAAAAABUAAAAAAAAAAAFQAB6QAAAAAAAPAB5R4AAAAAAA7BD3DYAAAAAACNT6L44"
+  tab = open_tab("/?challenge=own-{code}")
+  make_row(tab)
+  expect is_solved(tab)
+  drag(tab, Point { x: -25 }, Point { x: -22.7 })
+  expect is_solved(tab) and in_sight(tab) == "5 2 3 0" and tuck_notice(tab) == ""
 }

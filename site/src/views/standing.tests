@@ -81,3 +81,11 @@ test "every reason is given at once, and the mat stays put as they come" {
 
   expect tab.bounding_box(css(".table")) == mat and not tab.overflows_horizontally(css("html"))
 }
+
+test "a real weave's hole still needs room" {
+  (distance, is_fair) = each((33.0, false), (35.0, true))
+  tab = open_draft(tight_weave(distance))
+  expect tab.is_visible("It's fair.") == is_fair
+  expect tab.is_visible("A weave's hole is too small.") == not is_fair
+  expect request(tab) == "Show exactly 1 heart, 1 club, 1 diamond and no spades."
+}

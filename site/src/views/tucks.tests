@@ -4,8 +4,8 @@ import ../rules/cards { Card }
 import ../rules/geometry { Point, Pose }
 import ../rules/layout { Layout }
 import ../testing/hands {
-  copy_answer, drag, in_sight, is_solved, lay_on_top, open_draft, open_page, pose_of, showing,
-  table_of, tuck_notice,
+  copy_answer, drag, in_sight, is_solved, lay_in_a_row, lay_on_top, open_draft, open_page, pose_of,
+  showing, table_of, tuck_notice,
 }
 import ../testing/samples { card_named }
 
@@ -140,4 +140,50 @@ test "no button moves as a notice comes and goes, whatever its length, and it co
     tab.click("Undo")
     expect tab.bounding_boxes(css(".tools button")) == buttons
   }
+}
+
+// What shows of challenge 13's 4♥, 4♣ and 7♠.
+fn row_shows(tab: BrowserTab) -> Text {
+  all = showing(tab)
+  "{all[0]}, {all[3]}, {all[5]}"
+}
+
+// A tuck can leave cards in a row whose ends don't touch. That's a plain stack, and no weave.
+fn open_row_in_13() -> BrowserTab {
+  tab = open_tab("/?challenge=13")
+  lay_in_a_row(tab, [("4♣", 0.0), ("4♥", -40.0), ("7♠", 40.0)])
+  tab.click("4 of clubs")
+  tab.click("Slip over 7 of spades")
+  tab
+}
+
+test "the top card of a row slides over the far end" {
+  set_time_limit(2m)
+  tab = open_row_in_13()
+  if each(false, true) { tab.reload() }
+  expect row_shows(tab) == "4 of 4, 2 of 4, 4 of 7"
+  drag(tab, Point { x: -40 }, Point { x: -20 })
+  expect row_shows(tab) == "4 of 4, 0 of 4, 4 of 7" and tuck_notice(tab) == ""
+}
+
+test "the top card of a saved row is over every other, and the keys slide it in one move" {
+  set_time_limit(2m)
+  tab = open_row_in_13()
+  tab.reload()
+  tab.click("4 of hearts")
+  expect tab.texts(css(".tucks button")) == ["under 6", "under 8", "under 4", "under 7", "under 7"]
+  for _ in 0..2 { tab.press("shift+right") }
+  expect row_shows(tab) == "4 of 4, 0 of 4, 4 of 7" and tuck_notice(tab) == ""
+  tab.click("Undo")
+  expect row_shows(tab) == "4 of 4, 2 of 4, 4 of 7" and tab.is_disabled("Undo")
+}
+
+test "the ends of a row keep their places in the stack once its middle has gone" {
+  set_time_limit(2m)
+  tab = open_row_in_13()
+  tab.click("To bottom")
+  tab.click("4 of hearts")
+  expect tab.is_disabled("Slip under 7 of spades")
+  drag(tab, Point { x: -40 }, Point { x: 10 })
+  expect row_shows(tab).starts_with("4 of 4") and tuck_notice(tab) == ""
 }

@@ -1,7 +1,6 @@
 // Slides and spins cards that have been tucked at random, and watches what each one passes.
 import random { Rng }
 import ../rules/geometry { Point, direction }
-import ../rules/layout { Layout }
 import ../rules/stacking { Stacking }
 import ../testing/samples { rests_on, scatter_or_tangle }
 import ./play { Play }

@@ -1,15 +1,14 @@
-// Putting the hints away with Play it afresh.
 import random
 import test_tabs { BrowserTab, css, open_tab, role }
-import ./rules/campaign
-import ./rules/dealer
-import ./rules/geometry { Point }
-import ./testing/hands {
+import ../rules/campaign
+import ../rules/dealer
+import ../rules/geometry { Point }
+import ../testing/hands {
   copy_answer, hold, in_sight, is_solved, lies_at, link_to, move_a_card, open_page, pose_of,
   table_of,
 }
-import ./testing/samples { draft_a }
-import ./testing/saves { attempt, save_of }
+import ../testing/samples { draft_a }
+import ../testing/saves { attempt, save_of }
 
 with test_tabs
 
@@ -34,7 +33,13 @@ fn take_both_hints(tab: BrowserTab) {
   tab.click("Answer")
 }
 
-test "the button is there only while a hint is showing, and never in the draft" {
+test "a double click takes only one hint" {
+  tab = open_tab("/")
+  tab.double_click("Hint")
+  expect tab.count(css(".aim")) == 5 and not tab.is_visible(role(:img, "One answer"))
+}
+
+test "Play it afresh is there only while a hint is showing, and never in the draft" {
   tab = open_tab("/?challenge=1")
   expect not tab.is_visible(afresh)
   move_a_card(tab)
@@ -46,7 +51,7 @@ test "the button is there only while a hint is showing, and never in the draft" 
   expect tab.address() == "/?draft" and not tab.is_visible(afresh)
 }
 
-test "the challenge looks as it first did, and Undo brings back the cards but not the hints" {
+test "after Play it afresh the challenge looks new, and Undo brings back the cards but not the hints" {
   tab = open_tab("/?challenge=1")
   (fan, six) = (table_of(tab), pose_of(tab, "6♥"))
   take_both_hints(tab)
@@ -73,7 +78,7 @@ test "the challenge looks as it first did, and Undo brings back the cards but no
   expect tab.is_visible(role(:img, "One answer"))
 }
 
-test "if the cards are already in the fan, there's nothing to undo, even after a reload" {
+test "Play it afresh leaves nothing to undo if the cards are in the fan, even after a reload" {
   tab = open_tab("/?challenge={each("1", "22", "gentle-7")}")
   tab.click("Hint")
   tab.reload()
@@ -83,7 +88,7 @@ test "if the cards are already in the fan, there's nothing to undo, even after a
   expect shows_no_hint(tab)
 }
 
-test "another tab follows, and its moves don't bring the hints back" {
+test "another tab follows Play it afresh, and its moves don't bring the hints back" {
   (one, two) = (open_tab("/?challenge=3"), open_tab("/?challenge=3"))
   one.click("Hint")
   one.press("2")
@@ -96,7 +101,7 @@ test "another tab follows, and its moves don't bring the hints back" {
   expect [one, two].all(shows_no_hint)
 }
 
-test "a card that's held in another tab is put back too" {
+test "Play it afresh puts back a card that's held in another tab" {
   (one, two) = (open_tab("/?challenge=1"), open_tab("/?challenge=1"))
   fan = table_of(one)
   two.click("Hint")
@@ -147,7 +152,7 @@ test "Start over leaves the hints, and the keys alone put them away and go on to
   expect table_of(tab) == moved and shows_no_hint(tab)
 }
 
-test "holding Enter down doesn't go on to ask for a hint" {
+test "holding Enter on Play it afresh doesn't go on to ask for a hint" {
   tab = open_tab("/?challenge=1")
   tab.click("Hint")
   tab.focus(afresh)
@@ -160,7 +165,7 @@ test "holding Enter down doesn't go on to ask for a hint" {
 }
 
 // A phone's page gets shorter as the button goes, which can bring Hint under the pointer.
-test "a double click doesn't go on to ask for a hint" {
+test "a double click on Play it afresh doesn't go on to ask for a hint" {
   tab = open_tab("/?challenge=1")
   tab.resize(320, 640)
   tab.click("Hint")
@@ -171,7 +176,7 @@ test "a double click doesn't go on to ask for a hint" {
   expect shows_no_hint(tab) and tab.bounding_box("Hint").overlaps(pressed)
 }
 
-test "it fits a phone, and a homemade challenge's link doesn't bring the hints back" {
+test "the buttons fit a phone, and a homemade challenge's link doesn't bring the hints back" {
   link = link_to(draft_a())
   tab = open_page(link, has_touch_screen: true, window: (320, 640))
   for button in ["Hint", "Answer", afresh] {
@@ -226,7 +231,7 @@ test "hints that were put away while storage was full stay away, whichever tab s
   expect shows_no_hint(one)
 }
 
-test "How to play mentions it" {
+test "How to play mentions Play it afresh" {
   tab = open_tab("/")
   tab.click("How to play")
   expect tab.has_text(role(:dialog), "Play it afresh puts the hints away")
