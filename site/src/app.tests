@@ -12,6 +12,16 @@ test "the page opens on the first challenge, with its cards in a fan" {
   expect tab.count(css(".face")) == 5 and tab.count(css(".face .pip")) == 6 + 1 + 3 + 2 + 4
 }
 
+test "the keys that README.md gives solve challenge 1, and earn its star" {
+  tab = open_tab("/?challenge=1")
+  for key in ["5"] + List.filled(6, "shift+left") { tab.press(key) }
+  for key in ["4"] + List.filled(3, "shift+left") { tab.press(key) }
+  for key in ["1", "shift+e", "t", "2", "shift+right"] { tab.press(key) }
+  expect not is_solved(tab) and showing(tab)[0] == "6 of 6"
+  tab.press("t")
+  expect is_solved(tab) and tab.is_visible("This challenge has its star.")
+}
+
 test "a layout is solved when the card is put down, and only while it stays right" {
   set_time_limit(2m)
   tab = open_tab("/")
