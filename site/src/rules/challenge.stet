@@ -6,7 +6,7 @@ import ./layout { Layout }
 import ./mat { pushed_onto_mat }
 import ./slack { has_slack }
 
-// The claims spell these out, so that they're held to them too.
+// How many cards a hand can have. The claims spell out 5 and 6, so that they check these too.
 pub const fewest_cards = 5
 pub const most_cards = 6
 

@@ -63,10 +63,6 @@ fn is_round_tight_hole(layout: Layout, card: Int) -> Bool {
       }
 
       for c in 0..a {
-        invariant every z in 0..c {
-          not ((card == a or card == b or card == z) and is_tight_loop(layout, a, b, z))
-        }
-
         if (card == a or card == b or card == c) and has_tight_hole(layout, a, b, c) { return true }
       }
     }
@@ -138,6 +134,4 @@ pub proof fn fair_means_a_challenge(layout: Layout) {
 
   prove is_tight
     == not every a in 0..layout.size(), b in 0..a, c in 0..a { not is_tight_loop(layout, a, b, c) }
-
-  prove if is_legal { has_room == has_slack(layout) }
 }

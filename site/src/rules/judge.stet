@@ -76,7 +76,7 @@ pub fn sights(layout: Layout, card: Int, margin: F64 = 0.0) -> List<Sight> {
   face.pips().map(pip => footprint.sight(face.suit, pose.carrying(pip), covers))
 }
 
-// This asks the stacking itself, so that a slip in Layout.cards_over can't be in the claim too.
+// This asks the stacking itself, so that a mistake in Layout.cards_over can't be in the claim too.
 spec fn footprints_over(layout: Layout, card: Int, margin: F64) -> [Footprint] {
   range_list(0, layout.cards.size)
     .filter(other => layout.stacking.is_over(other, card))
@@ -155,7 +155,7 @@ pub fn solves(layout: Layout, goal: Counts) -> Bool {
   found.is_legal() and found.visible() == goal
 }
 
-// This counts without the survey's own helpers, so that a slip in one of those breaks the proof.
+// This counts without the survey's own helpers, so that a mistake in one of those breaks the proof.
 spec fn pips_in_sight(layout: Layout, suit: Suit) -> Int {
   survey(layout).findings.sum(found => {
     if found.card.suit == suit { found.sights.count(sight => sight == :visible) } else { 0 }

@@ -67,6 +67,7 @@ pub fn untie(poses: [Pose], edit stacking: Stacking, card: Int, way: Way) {
   claim terminates
 
   while find_knot(poses, stacking, card) is some((below, above)) {
+    // Each pass is one that every way out of the knots has to make.
     invariant goes_no_further(poses, card, way, old stacking, stacking)
     decreases range_list(0, poses.size).count(other => not stacking.is_past(card, way, other))
 

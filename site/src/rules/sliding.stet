@@ -58,6 +58,8 @@ pub fn fit_in(poses: [Pose], edit stacking: Stacking, card: Int, was_apart: [Boo
 
   spec raised = stacking
   untie(poses, edit stacking, card, :down)
+
+  // The lowest fit is at or beneath the card once it's raised, and so it still is once it has sunk.
   prove if passes_nothing(card, was_apart, old stacking, lowest) {
     leads_to(poses.size, card, :down, raised, lowest)
   }

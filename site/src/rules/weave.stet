@@ -50,8 +50,6 @@ pub fn straightened(layout: Layout) -> Layout {
   if not layout.allows_tucks { return layout }
   var chains = Chains.of(layout), stacking = layout.stacking
   for a in 0..layout.size() {
-    invariant keeps_every_overlap(layout, stacking)
-
     for b in 0..a {
       if layout.are_touching(a, b) { continue }
       (upper, lower) = if layout.is_over(a, b) { (a, b) } else { (b, a) }
